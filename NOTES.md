@@ -1,0 +1,20 @@
+# Notes
+
+## Open questions
+- **Is a small letter a wrong character?** Taken as no: `k` and `K` are the same character of the
+  alphabet, so a code may be typed in either case. Nothing else is forgiven, not even a space.
+- **What if the list changes while tickets are out?** The shop gives each repair a number, and a
+  code holds those numbers. Adding, reordering and rewording lines is safe, and a code for a removed
+  repair is rejected. But if a number is given to a different repair, old tickets read as the new
+  one, and the program can't tell.
+
+## Rules that must always hold
+1. A code reads back as exactly the repairs that were ordered, each on the correct shoe.
+2. A code with one wrong character is rejected, even if that's a check character.
+3. A code with two different neighboring characters swapped is rejected, even if one or both are
+   check characters.
+4. The program never guesses. It accepts only a code that it would write itself, and for any other
+   it shows no repairs and suggests no correction.
+5. The codes are the ones that FORMAT.md describes, so a ticket written today can be read later.
+
+## Other rules
