@@ -1,0 +1,89 @@
+// Packs an order into the body of a code, and unpacks it (FORMAT.md, "Body").
+part packing_proofs
+
+import ./alphabet { Symbol, radix }
+import ./order { Job, Order, RepairNumber, Shoes }
+
+// A job's last symbol holds its shoes and the low digit of its gap. The symbols that this leaves
+// over are the digits of the prefix, which holds the rest of the gap.
+const shoe_choices = 3
+const gap_radix = 6
+const first_prefix_symbol = shoe_choices * gap_radix
+const prefix_radix = radix - first_prefix_symbol
+
+pub fn pack(order: Order) -> List<Symbol> {
+  claim result == body_of(order.jobs)
+
+  var body = List<Symbol>(), previous = 0
+  for at, job in order.jobs {
+    invariant body == body_of(order.jobs[..at]) and previous == last_number(order.jobs[..at])
+
+    gap = job.repair - previous - 1
+    body.append(prefix_symbols(gap / gap_radix))
+    body.push(shoe_choices * (gap % gap_radix) + Int(job.shoes))
+    previous = job.repair
+  }
+
+  body
+}
+
+// The digits run from 1 to 5. With no zero to pad it, a prefix has only one spelling.
+fn prefix_symbols(prefix: Int) -> List<Symbol> {
+  claim result == prefix_of(prefix)
+
+  if prefix <= 0 { return [] }
+  var symbols = prefix_symbols((prefix - 1) / prefix_radix)
+  symbols.push(first_prefix_symbol + (prefix - 1) % prefix_radix)
+  symbols
+}
+
+// Returns none if no order has this body: it's empty, it stops in the middle of a job, or it counts
+// past the largest repair number.
+pub fn unpack(body: [Symbol]) -> Order? {
+  claim every order: Order { (result == order) == (body == body_of(order.jobs)) } by {
+    reads_back(order.jobs)
+    reading_accounts_for(body)
+  }
+
+  var jobs = List<Job>(), previous = 0, prefix = 0
+  for at, symbol in body {
+    invariant read(body[..at]) is some(so_far) and so_far.jobs == jobs and so_far.prefix == prefix
+    invariant previous == last_number(jobs) and prefix >= 0 and is_ascending(jobs)
+
+    proof unreadable_start(body, at + 1)
+    if symbol >= first_prefix_symbol {
+      prefix = try Int.of(i128(prefix) * prefix_radix + symbol - first_prefix_symbol + 1)
+    } else {
+      gap = i128(prefix) * gap_radix + symbol / shoe_choices
+      repair = try RepairNumber.of(previous + gap + 1)
+      jobs.push(Job { repair, shoes: Shoes.all[symbol % shoe_choices] })
+      previous = repair
+      prefix = 0
+    }
+  }
+
+  if jobs.is_empty() or prefix != 0 { return none }
+  Order { jobs }
+}
+
+// The body as FORMAT.md defines it, with its numbers written out.
+pub spec fn body_of(jobs: [Job]) -> [Symbol] {
+  claim result.size >= jobs.size
+
+  job = jobs.last() else return []
+  earlier = jobs[..jobs.size - 1]
+  gap = job.repair - last_number(earlier) - 1
+  shoes = match job.shoes {
+    :left => 0
+    :right => 1
+    :both => 2
+  }
+
+  body_of(earlier) + prefix_of(gap.floor_div(6)) + [3 * gap.floor_mod(6) + shoes]
+}
+
+pub spec fn prefix_of(n: Int) -> [Symbol] {
+  if n <= 0 { [] } else { prefix_of((n - 1) / 5) + [18 + (n - 1) % 5] }
+}
+
+pub spec fn last_number(jobs: [Job]) -> Int { jobs.last()?.repair else 0 }
