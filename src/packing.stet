@@ -31,9 +31,14 @@ pub fn pack(order: Order) -> List<Symbol> {
 fn prefix_symbols(prefix: Int) -> List<Symbol> {
   claim result == prefix_of(prefix)
 
-  if prefix <= 0 { return [] }
-  var symbols = prefix_symbols((prefix - 1) / prefix_radix)
-  symbols.push(first_prefix_symbol + (prefix - 1) % prefix_radix)
+  var symbols = List<Symbol>(), rest = prefix
+  while rest > 0 {
+    invariant prefix_of(rest) + symbols == prefix_of(prefix)
+
+    symbols.insert(0, first_prefix_symbol + (rest - 1) % prefix_radix)
+    rest = (rest - 1) / prefix_radix
+  }
+
   symbols
 }
 

@@ -1,0 +1,126 @@
+// A whole ticket code, as it's written and typed (FORMAT.md, "Reading a code").
+import ./alphabet { Symbol, character_of, symbol_of }
+import ./checks
+import ./order { Order, RepairNumber }
+import ./packing
+
+// A position counts characters, from 1.
+pub type Rejection = unknown_character(position: Int) | too_short | failed_check | not_an_order
+
+pub fn encode(order: Order) -> Text {
+  claim spells(result, symbols_for(order))
+  claim never panics
+
+  body = packing.pack(order)
+  write_symbols(body + checks.of(body))
+}
+
+pub fn decode(code: Str) -> Order {
+  // The codes that are accepted are those that `encode` writes, and each gives its own order.
+  claim if succeeds { spells(code, symbols_for(result)) }
+  claim every order: Order {
+    if spells(code, symbols_for(order)) { succeeds and result == order }
+  }
+
+  claim never panics
+
+  symbols = read_symbols(code)
+  if symbols.size <= checks.count { fail Rejection.too_short }
+
+  body = symbols[..symbols.size - checks.count]
+  if symbols[body.size..] != checks.of(body) { fail Rejection.failed_check }
+
+  packing.unpack(body) else fail Rejection.not_an_order
+}
+
+// Rule 1: a code reads back as exactly the repairs that went in, each on the correct shoe.
+pub proof fn repairs_come_back(left: [RepairNumber], right: [RepairNumber], repair: RepairNumber) {
+  claim if Order.for_pair(left, right) is some(order) {
+    decode(encode(order)).repairs_on(:left).has(repair) == left.has(repair)
+      and decode(encode(order)).repairs_on(:right).has(repair) == right.has(repair)
+  }
+}
+
+// Rule 2: a code with one wrong character is rejected.
+pub proof fn wrong_character_is_rejected(code: Str, slip: Str, at: Int) {
+  require slip.size == code.size, 0 <= at < code.size
+  require slip[at].upper_ascii() != code[at].upper_ascii()
+  require every i in 0..code.size { i == at or slip[i] == code[i] }
+  claim if decode(code) succeeds { decode(slip) fails }
+
+  if decode(code) returns meant and decode(slip) returns misread {
+    symbols_match_where_characters_do(code, symbols_for(meant), slip, symbols_for(misread))
+    checks.catch_a_wrong_symbol(symbols_for(meant), symbols_for(misread), at)
+  }
+}
+
+// That covers a wrong character of one byte, and this covers the longer ones.
+pub proof fn only_ascii_is_accepted(code: Str) {
+  claim if not code.is_ascii() { decode(code) fails }
+}
+
+// Rule 3: a code with two different neighboring characters swapped is rejected.
+pub proof fn swap_is_rejected(code: Str, slip: Str, at: Int) {
+  require slip.size == code.size, 0 <= at < code.size - 1
+  require code[at].upper_ascii() != code[at + 1].upper_ascii()
+  require slip[at] == code[at + 1], slip[at + 1] == code[at]
+  require every i in 0..code.size { i == at or i == at + 1 or slip[i] == code[i] }
+  claim if decode(code) succeeds { decode(slip) fails }
+
+  if decode(code) returns meant and decode(slip) returns misread {
+    symbols_match_where_characters_do(code, symbols_for(meant), slip, symbols_for(misread))
+    checks.catch_a_swap(symbols_for(meant), symbols_for(misread), at)
+  }
+}
+
+// An order's code as FORMAT.md defines it.
+pub spec fn symbols_for(order: Order) -> [Symbol] {
+  claim checks.passes(result)
+
+  body = packing.body_of(order.jobs)
+  body + [checks.plain_check(body), checks.weighted_check(body)]
+}
+
+pub spec fn spells(code: [u8], symbols: [Symbol]) -> Bool {
+  code.size == symbols.size
+    and every i in 0..code.size { code[i].upper_ascii() == character_of(symbols[i]) }
+}
+
+proof fn symbols_match_where_characters_do(a: [u8], of_a: [Symbol], b: [u8], of_b: [Symbol]) {
+  require spells(a, of_a), spells(b, of_b)
+  claim every i in 0..a.size {
+    every j in 0..b.size {
+      (of_a[i] == of_b[j]) == (a[i].upper_ascii() == b[j].upper_ascii())
+    }
+  }
+}
+
+fn write_symbols(symbols: [Symbol]) -> Text {
+  claim spells(result, symbols)
+
+  var code = ""
+  for at, symbol in symbols {
+    invariant spells(code, symbols[..at])
+
+    code.push(character_of(symbol))
+  }
+
+  code
+}
+
+fn read_symbols(code: Str) -> List<Symbol> {
+  claim if succeeds { spells(code, result) }
+  claim every spelled: List<Symbol> {
+    if spells(code, spelled) { succeeds and result == spelled }
+  }
+
+  var symbols = List<Symbol>()
+  for at, character in code.bytes {
+    invariant spells(code.bytes[..at], symbols)
+
+    // All that came before was ASCII, so counting bytes counts characters.
+    symbols.push(symbol_of(character) else fail Rejection.unknown_character(at + 1))
+  }
+
+  symbols
+}
