@@ -1,0 +1,90 @@
+// The shop's list of repairs, in which each line is like `1 heel: new heel`.
+import unicode
+import ./order { RepairNumber }
+
+// The clerk types the name, and the workshop reads the description.
+pub data Repair { name: Text, description: Text }
+
+pub type Catalog { repairs: Map<RepairNumber, Repair>, numbers: Map<Text, RepairNumber> }
+  // A name leads to the repair of that name.
+  claim every key, number in @numbers {
+    @repairs.get(number) is some(repair) and unicode.name_key(repair.name) == key
+  }
+
+pub table LineProblem  | message: Str {
+  malformed            | "expected a number, a name, a colon and a description, as in \"1 heel: new heel\""
+  bad_number           | "a repair's number has to be a whole number from 1 to 9223372036854775807"
+  comma_in_name        | "a name can't have a comma, since commas separate the repairs in an order"
+  unprintable          | "a name or a description can't have a control character"
+  repeated_number      | "an earlier repair has the same number"
+  repeated_name        | "an earlier repair has the same name"
+  repeated_description | "an earlier repair has the same description"
+}
+
+pub type InvalidList = bad_line(line_number: Int, problem: LineProblem) | no_repairs
+
+pub fn parse(text: Str) -> Catalog {
+  var catalog = Catalog { repairs: Map(), numbers: Map() }, descriptions = Set<Text>()
+  for index, untrimmed in text.trim_prefix("\u{FEFF}").lines() {
+    line = unicode.trim(untrimmed)
+    if line.is_empty() or line.starts_with("#") { continue }
+
+    {
+      (number, repair) = parse_line(line)
+      is_new_description = descriptions.add(unicode.name_key(repair.description))
+      catalog.add(number, repair)
+      if not is_new_description { fail LineProblem.repeated_description }
+    } catch problem {
+      fail InvalidList.bad_line(index + 1, problem)
+    }
+  }
+
+  if catalog.repairs.is_empty() { fail InvalidList.no_repairs }
+  catalog
+}
+
+const blanks = ascii_set(" \t")
+
+fn parse_line(line: Str) -> (RepairNumber, Repair) {
+  (head, some(tail)) = line.cut(':') else fail LineProblem.malformed
+  number_end = head.find_in(blanks) else fail LineProblem.malformed
+  name = unicode.trim(head[number_end..])
+  description = unicode.trim(tail)
+  if name.is_empty() or description.is_empty() { fail LineProblem.malformed }
+
+  value = head[..number_end].parse_digits(10) else fail LineProblem.bad_number
+  number = RepairNumber.of(value) else fail LineProblem.bad_number
+  if name.has(',') { fail LineProblem.comma_in_name }
+  if not is_printable(name) or not is_printable(description) { fail LineProblem.unprintable }
+
+  (number, Repair { name, description })
+}
+
+fn is_printable(text: Str) -> Bool { not text.chars.any(c => c.is_unsafe_to_print()) }
+
+fn Catalog.add(edit self, number: RepairNumber, take repair: Repair) {
+  key = unicode.name_key(repair.name)
+  if @repairs.has(number) { fail LineProblem.repeated_number }
+  if @numbers.has(key) { fail LineProblem.repeated_name }
+
+  @numbers[key] = number
+  @repairs[number] = repair
+}
+
+// Ignores case, and spaces around the name.
+pub fn Catalog.number_of(self, name: Str) -> RepairNumber? {
+  claim if result is some(number) {
+    @repair(number) is some(repair) and unicode.name_key(repair.name) == unicode.name_key(name)
+  }
+
+  @numbers.get(unicode.name_key(name))
+}
+
+pub fn Catalog.repair(self, number: RepairNumber) -> read Repair? { @repairs.get(number) }
+
+// Shows every repair, in the file's order.
+pub fn Catalog.listing(self) -> Text {
+  var rows = List<List<Text>>()
+  for number, repair in @repairs { rows.push(["{number}", repair.name, repair.description]) }
+  unicode.format_table(rows, [:right])
+}

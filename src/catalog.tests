@@ -1,0 +1,34 @@
+test "a repair is found by its name or its number" {
+  catalog = parse("1 heel: new heel\n20 Ösen: new eyelets, size: small")
+  expect catalog.number_of("heel") == 1
+  expect catalog.number_of(" öSEN ") == 20
+  expect catalog.number_of(each("hee", "heels", "1", "")) is none
+  expect catalog.repair(20) == Repair { name: "Ösen", description: "new eyelets, size: small" }
+  expect catalog.repair(2) is none
+}
+
+test "comments, blank lines, tabs and a file from Windows are read" {
+  catalog = parse("\u{FEFF}# Soles\r\n\r\n 10\thalf sole :\tnew half sole \r\n02 heel:new heel\r\n")
+  expect catalog.listing() == "10  half sole  new half sole\n 2  heel       new heel\n"
+}
+
+test "a bad line is refused, with its line number" {
+  (line, problem) = each(
+    ("2 new sole", LineProblem.malformed),
+    ("sole: new sole", LineProblem.malformed),
+    ("2 : new sole", LineProblem.malformed),
+    ("2 sole:", LineProblem.malformed),
+    ("0 sole: new sole", LineProblem.bad_number),
+    ("-2 sole: new sole", LineProblem.bad_number),
+    ("9223372036854775808 sole: new sole", LineProblem.bad_number),
+    ("2 sole,half: new sole", LineProblem.comma_in_name),
+    ("2 sole: new\u{1B}[2J sole", LineProblem.unprintable),
+    ("01 sole: new sole", LineProblem.repeated_number),
+    ("2 HEEL: new sole", LineProblem.repeated_name),
+    ("2 sole: New heel", LineProblem.repeated_description),
+  )
+
+  expect parse("1 heel: new heel\n\n{line}\n") fails :bad_line(3, problem)
+}
+
+expect parse(each("", "# Nothing yet\n")) fails :no_repairs
