@@ -3,6 +3,7 @@ import cli
 import io
 import printf
 import ./catalog { Catalog }
+import ./counter
 
 // Turns shoe repairs into a ticket code, and a ticket code back into repairs.
 data Options {
@@ -11,13 +12,25 @@ data Options {
 }
 
 type Command =
-  | list  // show the shop's repairs
+  | encode(Encode)  // print the code for an order
+  | list            // show the shop's repairs
+
+data Encode {
+  left: List<Text>,   // repairs for the left shoe, separated by commas
+  right: List<Text>,  // repairs for the right shoe
+  both: List<Text>,   // repairs for both shoes
+}
 
 Options is cli.Cli { repairs as "-f --repairs FILE", command as "COMMAND" }
+
+Encode is cli.Cli {
+  left as "-l --left NAMES", right as "-r --right NAMES", both as "-b --both NAMES"
+}
 
 // Why a run ended without an answer.
 data Failure { exit_code: u8, message: Text }
 
+const refused_code: u8 = 1
 const bad_setup_code: u8 = 2
 const lost_output_code: u8 = 3
 
@@ -38,9 +51,29 @@ fn load_catalog(file: cli.File?) -> Catalog {
   }
 }
 
+fn split_names(arguments: [Text]) -> List<Text> {
+  var names = List<Text>()
+  for argument in arguments {
+    for name in argument.split(',') { names.push(name) }
+  }
+
+  names
+}
+
+fn encode(shop: Catalog, order: Encode) -> Text {
+  left = split_names(order.left + order.both)
+  right = split_names(order.right + order.both)
+  code = counter.code_for(shop, left, right) catch problem {
+    fail Failure { exit_code: refused_code, message: problem.message() }
+  }
+
+  "{code}\n"
+}
+
 fn run(options: Options) {
   shop = load_catalog(options.repairs)
   answer = match options.command {
+    :encode(order) => encode(shop, order)
     :list => shop.listing()
   }
 

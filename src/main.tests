@@ -40,3 +40,31 @@ test "a list that's missing or wrong is refused" with scenarios {
     expect run_command("list") == failed(2, "the list of repairs is empty")
   })
 }
+
+test "an order has one code, however it's typed" with scenarios {
+  in_shop(() => {
+    expect run_command("encode --left heel --right stitching,sole") == printed("2334N\n")
+    expect run_command("encode -r sole -l HEEL -r stitching") == printed("2334N\n")
+    expect run_command("encode -l heel -r 'sole, stitching'") == printed("2334N\n")
+    expect run_command("encode --both dye") == printed("RRH3D\n")
+    expect run_command("encode -l dye -r dye") == printed("RRH3D\n")
+  })
+}
+
+test "an order that isn't clear gets no code" with scenarios {
+  in_shop(() => {
+    expect run_command("encode")
+      == failed(1, "an order needs at least one repair: use --left, --right or --both")
+    expect run_command("encode -l heel -r stitch")
+      == failed(1, "there's no repair called \"stitch\" in the list")
+    expect run_command("encode -l heel,") == failed(1, "there's no repair called \"\" in the list")
+    expect run_command("encode -l heel -l heel")
+      == failed(1, "\"heel\" is given twice for the left shoe")
+    expect run_command("encode -r heel -b heel")
+      == failed(1, "\"heel\" is given twice for the right shoe")
+
+    // With a space in place of the comma, the second repair mustn't be dropped.
+    spaced = run_command("encode -l heel sole")
+    expect spaced.exit_code == 2 and spaced.stdout == ""
+  })
+}

@@ -19,3 +19,7 @@ check 2 '' list
 
 printf '1 heel: new heel\n' > repairs.txt
 check 0 '1  heel  new heel' list
+
+printf '2 sole: new sole\n3 stitching: stitching\n' >> repairs.txt
+check 0 2334N encode --left heel --right stitching,sole
+check 1 '' encode --left laces
