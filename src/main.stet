@@ -4,6 +4,7 @@ import io
 import printf
 import ./catalog { Catalog }
 import ./counter
+import ./workshop
 
 // Turns shoe repairs into a ticket code, and a ticket code back into repairs.
 data Options {
@@ -12,8 +13,9 @@ data Options {
 }
 
 type Command =
-  | encode(Encode)  // print the code for an order
-  | list            // show the shop's repairs
+  | encode(Encode)             // print the code for an order
+  | decode(code: cli.AnyText)  // print the order that a code stands for
+  | list                       // show the shop's repairs
 
 data Encode {
   left: List<Text>,   // repairs for the left shoe, separated by commas
@@ -70,10 +72,19 @@ fn encode(shop: Catalog, order: Encode) -> Text {
   "{code}\n"
 }
 
+fn decode(shop: Catalog, code: Str) -> Text {
+  work = workshop.work_for(shop, code) catch problem {
+    fail Failure { exit_code: refused_code, message: "code rejected: {problem.message()}" }
+  }
+
+  work.in_words()
+}
+
 fn run(options: Options) {
   shop = load_catalog(options.repairs)
   answer = match options.command {
     :encode(order) => encode(shop, order)
+    :decode(code) => decode(shop, code.text())
     :list => shop.listing()
   }
 

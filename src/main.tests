@@ -68,3 +68,43 @@ test "an order that isn't clear gets no code" with scenarios {
     expect spaced.exit_code == 2 and spaced.stdout == ""
   })
 }
+
+test "a code is shown in plain words, shoe by shoe" with scenarios {
+  in_shop(() => {
+    expect run_command("decode 2334N")
+      == printed("Left shoe:\n  - new heel\nRight shoe:\n  - new sole\n  - stitching\n")
+    expect run_command("decode rrh3d")
+      == printed("Left shoe:\n  - dye black\nRight shoe:\n  - dye black\n")
+    expect run_command("decode 227")
+      == printed("Left shoe:\n  - new heel\nRight shoe: no repairs\n")
+    expect run_command("decode 338")
+      == printed("Left shoe: no repairs\nRight shoe:\n  - new heel\n")
+  })
+}
+
+fn rejected(reason: Str) -> CommandResult { failed(1, "code rejected: {reason}") }
+
+test "a bad code shows no repairs" with scenarios {
+  in_shop(() => {
+    for slip in ["2434N", "2334M", "3234N", "2343N", "233N4"] {
+      expect run_command("decode {slip}") == rejected("its check characters don't match the rest")
+    }
+
+    expect run_command("decode Z334N") == rejected("character 1 is never used in a code")
+    expect run_command("decode -RH3D") == rejected("character 1 is never used in a code")
+    expect run_command("decode '233 4N'") == rejected("character 4 is never used in a code")
+    expect run_command("decode ''") == rejected("it's too short")
+    expect run_command("decode RR2") == rejected("it doesn't stand for any order")
+  })
+}
+
+test "a ticket outlives changes to the list, unless one of its repairs is removed" with scenarios {
+  in_shop(() => {
+    write_file("repairs.txt", "4 tip: new tip\n3 sew: sewing\n2 sole: new sole\n1 heel: new heel\n")
+    expect run_command("decode 2334N")
+      == printed("Left shoe:\n  - new heel\nRight shoe:\n  - new sole\n  - sewing\n")
+
+    write_file("repairs.txt", "1 heel: new heel\n3 stitching: stitching\n")
+    expect run_command("decode 2334N") == rejected("repair 2 isn't in the list")
+  })
+}

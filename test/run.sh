@@ -23,3 +23,11 @@ check 0 '1  heel  new heel' list
 printf '2 sole: new sole\n3 stitching: stitching\n' >> repairs.txt
 check 0 2334N encode --left heel --right stitching,sole
 check 1 '' encode --left laces
+
+check 0 'Left shoe:
+  - new heel
+Right shoe:
+  - new sole
+  - stitching' decode 2334N
+check 1 '' decode 233N4
+check 1 '' decode "$(printf '23\3774N')"
