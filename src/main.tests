@@ -108,3 +108,58 @@ test "a ticket outlives changes to the list, unless one of its repairs is remove
     expect run_command("decode 2334N") == rejected("repair 2 isn't in the list")
   })
 }
+
+// A model that's written from FORMAT.md, and calls nothing of the program's.
+fn model_code(left: [Int], right: [Int]) -> Text {
+  var values = List<Int>(), previous = 0
+  for number in 1..=model_repairs {
+    if not left.has(number) and not right.has(number) { continue }
+
+    shoes = if not right.has(number) { 0 } else if not left.has(number) { 1 } else { 2 }
+    gap = number - previous - 1
+    values += model_prefix(gap / 6) + [3 * (gap % 6) + shoes]
+    previous = number
+  }
+
+  var weighted = 1
+  for value in values { weighted = (5 * weighted + value) % 23 }
+  values += [values.sum() % 23, weighted]
+  values.map(value => "23456789CDFHJKLMNPRTVWX"[value..value + 1]).join("")
+}
+
+fn model_prefix(n: Int) -> List<Int> {
+  if n == 0 { [] } else { model_prefix((n - 1) / 5) + [18 + (n - 1) % 5] }
+}
+
+fn model_words(numbers: [Int]) -> Text {
+  if numbers.is_empty() { return " no repairs" }
+  numbers.sorted().map(number => "\n  - repair {number}").join("")
+}
+
+// This is enough for a prefix of three characters.
+const model_repairs = 200
+type ModelRepair = Int where 1 <= it <= model_repairs
+type ModelOption = left | right | both
+
+test "both commands match the model" (
+  first: (ModelRepair, ModelOption),
+  others: List<(ModelRepair, ModelOption)>,
+) with scenarios {
+  var arguments = "encode", left = List<Int>(), right = List<Int>()
+  for number, option in Map.of_pairs(others + [first]) {
+    arguments.add(" --{option.name} r{number}")
+    if option is not :right { left.push(number) }
+    if option is not :left { right.push(number) }
+  }
+
+  var list = ""
+  for number in 1..=model_repairs { list.add("{number} r{number}: repair {number}\n") }
+
+  code = model_code(left, right)
+  in_shop(() => {
+    write_file("repairs.txt", list)
+    expect run_command(arguments) == printed("{code}\n")
+    expect run_command("decode {code}")
+      == printed("Left shoe:{model_words(left)}\nRight shoe:{model_words(right)}\n")
+  })
+}

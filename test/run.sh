@@ -31,3 +31,10 @@ Right shoe:
   - stitching' decode 2334N
 check 1 '' decode 233N4
 check 1 '' decode "$(printf '23\3774N')"
+
+# A code that couldn't be printed mustn't look like a success.
+if [ -c /dev/full ]; then
+  code=0
+  "$PROGRAM" encode --left heel > /dev/full 2> err || code=$?
+  [ "$code" = 3 ]
+fi
