@@ -22,6 +22,10 @@ pub fn code_for(shop: Catalog, left: [Text], right: [Text]) -> Text {
     }
   }
 
+  // An order is refused only if it's empty, or a name is unknown or repeated for one shoe.
+  claim succeeds
+    == (left.size + right.size > 0 and are_clear(shop, left) and are_clear(shop, right))
+
   on_left = numbers_of(shop, left, :left)
   on_right = numbers_of(shop, right, :right)
   ticket.encode(Order.for_pair(on_left, on_right) else fail OrderProblem.no_repairs)
@@ -31,7 +35,15 @@ pub spec fn is_named(shop: Catalog, names: [Text], repair: RepairNumber) -> Bool
   any name in names { shop.number_of(name) == repair }
 }
 
+pub spec fn are_clear(shop: Catalog, names: [Text]) -> Bool {
+  every i, name in names {
+    shop.number_of(name) is not none
+      and every earlier in 0..i { shop.number_of(names[earlier]) != shop.number_of(name) }
+  }
+}
+
 fn numbers_of(shop: Catalog, names: [Text], shoe: Shoe) -> List<RepairNumber> {
+  claim succeeds == are_clear(shop, names)
   claim if succeeds {
     result.size == names.size and every i, name in names { shop.number_of(name) == result[i] }
   }
