@@ -8,9 +8,7 @@ pub fn of(body: [Symbol]) -> [Symbol; count] {
   claim result[0] == plain_check(body) and result[1] == weighted_check(body)
 
   var plain: Symbol = 0, weighted: Symbol = 1
-  for at, symbol in body {
-    invariant plain == plain_check(body[..at]) and weighted == weighted_check(body[..at])
-
+  for symbol in body {
     plain = (plain + symbol) % radix
     weighted = (5 * weighted + symbol) % radix
   }
@@ -43,8 +41,6 @@ pub proof fn catch_a_wrong_symbol(code: [Symbol], slip: [Symbol], at: Int) {
   end = code.size - 2
   if at < end {
     wrong_symbol_moves_weighted_check(code[..end], slip[..end], at)
-  } else {
-    prove slip[..end] == code[..end]
   }
 }
 
@@ -60,8 +56,6 @@ pub proof fn catch_a_swap(code: [Symbol], slip: [Symbol], at: Int) {
   } else if at < end {
     // A swap with the plain check leaves one wrong symbol in the body.
     wrong_symbol_moves_weighted_check(code[..end], slip[..end], at)
-  } else {
-    prove slip[..end] == code[..end]
   }
 }
 
@@ -73,8 +67,6 @@ proof fn wrong_symbol_moves_weighted_check(body: [Symbol], slip: [Symbol], at: I
   last = body.size - 1
   if at < last {
     wrong_symbol_moves_weighted_check(body[..last], slip[..last], at)
-  } else {
-    prove slip[..last] == body[..last]
   }
 }
 

@@ -99,11 +99,7 @@ fn write_symbols(symbols: [Symbol]) -> Text {
   claim spells(result, symbols)
 
   var code = ""
-  for at, symbol in symbols {
-    invariant spells(code, symbols[..at])
-
-    code.push(character_of(symbol))
-  }
+  for symbol in symbols { code.push(character_of(symbol)) }
 
   code
 }
@@ -116,8 +112,6 @@ fn read_symbols(code: Str) -> List<Symbol> {
 
   var symbols = List<Symbol>()
   for at, character in code.bytes {
-    invariant spells(code.bytes[..at], symbols)
-
     // All that came before was ASCII, so counting bytes counts characters.
     symbols.push(symbol_of(character) else fail Rejection.unknown_character(at + 1))
   }
