@@ -18,3 +18,10 @@
 5. The codes are the ones that FORMAT.md describes, so a ticket written today can be read later.
 
 ## Other rules
+- A repair's name is typed in full. Its case, and spaces around it, don't matter.
+- An order that names a repair twice for one shoe is refused, even if once is by `--both`.
+- A decoded order lists each shoe's repairs by ascending number, whatever order they were typed in.
+  A shoe with none says "no repairs".
+- The list is UTF-8, and has at least one repair. No two repairs share a number, a name or a
+  description, ignoring case. A name may have spaces, but no comma or colon, and neither a name nor a
+  description may have a control character. One bad line stops every command, and is named.
