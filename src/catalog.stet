@@ -11,6 +11,9 @@ pub type Catalog { repairs: Map<RepairNumber, Repair>, numbers: Map<Text, Repair
     @repairs.get(number) is some(repair) and unicode.name_key(repair.name) == key
   }
 
+  // Every repair can be found by its name.
+  claim every number, repair in @repairs { @numbers.get(unicode.name_key(repair.name)) == number }
+
 pub table LineProblem  | message: Str {
   malformed            | "expected a number, a name, a colon and a description, as in \"1 heel: new heel\""
   bad_number           | "a repair's number has to be a whole number from 1 to 9223372036854775807"
@@ -73,11 +76,14 @@ fn Catalog.add(edit self, number: RepairNumber, take repair: Repair) {
 
 // Ignores case, and spaces around the name.
 pub fn Catalog.number_of(self, name: Str) -> RepairNumber? {
-  claim if result is some(number) {
-    @repair(number) is some(repair) and unicode.name_key(repair.name) == unicode.name_key(name)
-  }
+  // A name is found exactly when a repair has it, and it leads to that repair.
+  claim every number: RepairNumber { (result == number) == @is_called(number, name) }
 
   @numbers.get(unicode.name_key(name))
+}
+
+pub spec fn Catalog.is_called(self, number: RepairNumber, name: Str) -> Bool {
+  @repair(number) is some(repair) and unicode.name_key(repair.name) == unicode.name_key(name)
 }
 
 pub fn Catalog.repair(self, number: RepairNumber) -> read Repair? { @repairs.get(number) }

@@ -32,3 +32,9 @@ test "a bad line is refused, with its line number" {
 }
 
 expect parse(each("", "# Nothing yet\n")) fails :no_repairs
+
+test "an accent may be typed as one character or two, but it has to be there" {
+  catalog = parse("1 \u{F6}sen: new eyelets\n2 osen: something else")
+  expect catalog.number_of(each("\u{F6}sen", "O\u{308}SEN")) == 1
+  expect catalog.number_of("osen") == 2
+}
