@@ -1,4 +1,6 @@
 // The shop's list of repairs, in which each line is like `1 heel: new heel`.
+part catalog_rules
+
 import unicode
 import ./order { RepairNumber }
 
@@ -27,8 +29,14 @@ pub table LineProblem  | message: Str {
 pub type InvalidList = bad_line(line_number: Int, problem: LineProblem) | no_repairs
 
 pub fn parse(text: Str) -> Catalog {
+  // Each line's repair is there, under that line's number, and there are no others.
+  claim if succeeds { result.has_just(lines_of(text)) }
+
   var catalog = Catalog { repairs: Map(), numbers: Map() }, descriptions = Set<Text>()
-  for index, untrimmed in text.trim_prefix("\u{FEFF}").lines() {
+  lines = text.trim_prefix("\u{FEFF}").lines()
+  for index, untrimmed in lines {
+    invariant catalog.has_just(lines[..index])
+
     line = unicode.trim(untrimmed)
     if line.is_empty() or line.starts_with("#") { continue }
 
@@ -49,6 +57,11 @@ pub fn parse(text: Str) -> Catalog {
 const blanks = ascii_set(" \t")
 
 fn parse_line(line: Str) -> (RepairNumber, Repair) {
+  claim succeeds == (entry_in(line) is some(entry) and entry.is_allowed())
+  claim if succeeds {
+    entry_in(line) is some(entry) and entry.matches(result.0, result.1)
+  }
+
   (head, some(tail)) = line.cut(':') else fail LineProblem.malformed
   number_end = head.find_in(blanks) else fail LineProblem.malformed
   name = unicode.trim(head[number_end..])

@@ -38,3 +38,13 @@ test "an accent may be typed as one character or two, but it has to be there" {
   expect catalog.number_of(each("\u{F6}sen", "O\u{308}SEN")) == 1
   expect catalog.number_of("osen") == 2
 }
+
+test "a repair that's commented out isn't in the list" {
+  catalog = parse("1 heel: new heel\n{each("#", "# ", "\t#")}2 sole: new sole\n")
+  expect catalog.listing() == "1  heel  new heel\n"
+}
+
+test "only the first colon ends the name, and only a line's first character starts a comment" {
+  catalog = parse("1 no. 2 heel: heel: size #2")
+  expect catalog.repair(1) == Repair { name: "no. 2 heel", description: "heel: size #2" }
+}
