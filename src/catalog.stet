@@ -1,5 +1,5 @@
 // The shop's list of repairs, in which each line is like `1 heel: new heel`.
-part catalog_rules
+part catalog_rules, catalog_proofs
 
 import unicode
 import ./order { RepairNumber }
@@ -7,14 +7,27 @@ import ./order { RepairNumber }
 // The clerk types the name, and the workshop reads the description.
 pub data Repair { name: Text, description: Text }
 
-pub type Catalog { repairs: Map<RepairNumber, Repair>, numbers: Map<Text, RepairNumber> }
+pub type Catalog {
+  repairs: Map<RepairNumber, Repair> = Map(),
+  by_name: Map<Text, RepairNumber> = Map(),
+  by_description: Map<Text, RepairNumber> = Map(),
+}
   // A name leads to the repair of that name.
-  claim every key, number in @numbers {
+  claim every key, number in @by_name {
     @repairs.get(number) is some(repair) and unicode.name_key(repair.name) == key
   }
 
   // Every repair can be found by its name.
-  claim every number, repair in @repairs { @numbers.get(unicode.name_key(repair.name)) == number }
+  claim every number, repair in @repairs { @by_name.get(unicode.name_key(repair.name)) == number }
+
+  // The same goes for descriptions, so no two repairs read alike in the workshop.
+  claim every key, number in @by_description {
+    @repairs.get(number) is some(repair) and unicode.name_key(repair.description) == key
+  }
+
+  claim every number, repair in @repairs {
+    @by_description.get(unicode.name_key(repair.description)) == number
+  }
 
 pub table LineProblem  | message: Str {
   malformed            | "expected a number, a name, a colon and a description, as in \"1 heel: new heel\""
@@ -32,20 +45,34 @@ pub fn parse(text: Str) -> Catalog {
   // Each line's repair is there, under that line's number, and there are no others.
   claim if succeeds { result.has_just(lines_of(text)) }
 
-  var catalog = Catalog { repairs: Map(), numbers: Map() }, descriptions = Set<Text>()
+  // A list is accepted if it keeps the rules, and otherwise its first bad line is named.
+  claim succeeds == is_valid(lines_of(text))
+  claim if fails :no_repairs {
+    every line in lines_of(text) { is_skipped(line) }
+  }
+
+  claim if fails :bad_line(number, _) { is_first_bad_line(lines_of(text), number) }
+
+  var catalog = Catalog {}
   lines = text.trim_prefix("\u{FEFF}").lines()
   for index, untrimmed in lines {
     invariant catalog.has_just(lines[..index])
+    invariant every at in 0..index { is_sound(lines, at) }
+    invariant catalog.repairs.is_empty() == every line in lines[..index] { is_skipped(line) }
 
     line = unicode.trim(untrimmed)
-    if line.is_empty() or line.starts_with("#") { continue }
+    if line.is_empty() or line.starts_with("#") {
+      // Skipping the line loses no repair.
+      prove entry_in(line) is none
+      continue
+    }
 
     {
       (number, repair) = parse_line(line)
-      is_new_description = descriptions.add(unicode.name_key(repair.description))
+      proof room_means_no_clash(catalog, lines, index, number, repair)
       catalog.add(number, repair)
-      if not is_new_description { fail LineProblem.repeated_description }
     } catch problem {
+      prove not is_sound(lines, index)
       fail InvalidList.bad_line(index + 1, problem)
     }
   }
@@ -76,14 +103,31 @@ fn parse_line(line: Str) -> (RepairNumber, Repair) {
   (number, Repair { name, description })
 }
 
-fn is_printable(text: Str) -> Bool { not text.chars.any(c => c.is_unsafe_to_print()) }
+fn is_printable(text: Str) -> Bool {
+  // In particular, it can't break a line.
+  claim if result {
+    every byte in text { byte >= ' ' }
+  }
+
+  not text.chars.any(c => c.is_unsafe_to_print())
+}
 
 fn Catalog.add(edit self, number: RepairNumber, take repair: Repair) {
-  key = unicode.name_key(repair.name)
-  if @repairs.has(number) { fail LineProblem.repeated_number }
-  if @numbers.has(key) { fail LineProblem.repeated_name }
+  claim succeeds == (old self).has_room_for(number, repair)
+  claim if succeeds {
+    @repair(number) == repair and every other: RepairNumber {
+      other == number or @repair(other) == (old self).repair(other)
+    }
+  }
 
-  @numbers[key] = number
+  name = unicode.name_key(repair.name)
+  description = unicode.name_key(repair.description)
+  if @repairs.has(number) { fail LineProblem.repeated_number }
+  if @by_name.has(name) { fail LineProblem.repeated_name }
+  if @by_description.has(description) { fail LineProblem.repeated_description }
+
+  @by_name[name] = number
+  @by_description[description] = number
   @repairs[number] = repair
 }
 
@@ -92,7 +136,7 @@ pub fn Catalog.number_of(self, name: Str) -> RepairNumber? {
   // A name is found exactly when a repair has it, and it leads to that repair.
   claim every number: RepairNumber { (result == number) == @is_called(number, name) }
 
-  @numbers.get(unicode.name_key(name))
+  @by_name.get(unicode.name_key(name))
 }
 
 pub spec fn Catalog.is_called(self, number: RepairNumber, name: Str) -> Bool {

@@ -48,3 +48,19 @@ test "only the first colon ends the name, and only a line's first character star
   catalog = parse("1 no. 2 heel: heel: size #2")
   expect catalog.repair(1) == Repair { name: "no. 2 heel", description: "heel: size #2" }
 }
+
+test "the first of several bad lines is the one that's named" {
+  expect parse("# Heels\n1 heel: new heel\n2 heel: old heel\nsole\n") fails :bad_line(
+    3,
+    :repeated_name,
+  )
+}
+
+test "a description can't start a line of its own in the workshop" {
+  line_break = each("\r", "\u{B}", "\u{85}", "\u{2028}", "\u{2029}")
+  expect parse("1 heel: new heel{line_break}Right shoe") fails :bad_line(1, :unprintable)
+}
+
+test "a name can't have a control character either" {
+  expect parse("1 half\tsole: new half sole") fails :bad_line(1, :unprintable)
+}

@@ -7,6 +7,8 @@ pub spec fn lines_of(text: Str) -> [Str] { text.trim_prefix("\u{FEFF}").lines() 
 
 // Reads `NUMBER NAME: DESCRIPTION`. This is none for any other line, such as a comment.
 pub spec fn entry_in(line: Str) -> Entry? {
+  opaque
+
   colon = try line.find(':')
   space = try line[..colon].bytes.find_where(byte => byte == ' ' or byte == '\t')
   Entry {
@@ -24,16 +26,51 @@ pub spec fn Entry.is_allowed(self) -> Bool {
   @number >= 1 and is_legible(@name) and is_legible(@description) and not @name.has(',')
 }
 
-pub spec fn is_legible(text: Str) -> Bool {
-  text.size > 0 and not text.chars.any(c => c.is_unsafe_to_print())
-}
+pub spec fn is_legible(text: Str) -> Bool { text.size > 0 and is_printable(text) }
 
 pub spec fn Catalog.has_just(self, lines: [Str]) -> Bool {
-  every number: RepairNumber {
-    every repair: Repair {
-      (@repair(number) == repair) == any line in lines {
-        entry_in(unicode.trim(line)) is some(entry) and entry.matches(number, repair)
-      }
+  has_each_line = every line in lines {
+    if entry_in(unicode.trim(line)) is some(entry) {
+      @repairs.get(entry.number) is some(repair) and entry.matches(entry.number, repair)
     }
   }
+
+  has_each_line and every number, repair in @repairs {
+    any line in lines {
+      entry_in(unicode.trim(line)) is some(entry) and entry.matches(number, repair)
+    }
+  }
+}
+
+pub spec fn is_valid(lines: [Str]) -> Bool {
+  (every at in 0..lines.size { is_sound(lines, at) }) and any line in lines { not is_skipped(line) }
+}
+
+// Lines are numbered from 1.
+pub spec fn is_first_bad_line(lines: [Str], number: Int) -> Bool {
+  1 <= number <= lines.size
+    and not is_sound(lines, number - 1)
+    and every at in 0..number - 1 { is_sound(lines, at) }
+}
+
+pub spec fn is_sound(lines: [Str], at: Int) -> Bool {
+  opaque
+
+  require 0 <= at < lines.size
+
+  if is_skipped(lines[at]) { return true }
+  entry = entry_in(unicode.trim(lines[at])) else return false
+  entry.is_allowed() and not any earlier in lines[..at] {
+    entry_in(unicode.trim(earlier)) is some(other) and entry.clashes_with(other)
+  }
+}
+
+pub spec fn is_skipped(line: Str) -> Bool {
+  unicode.trim(line).size == 0 or unicode.trim(line)[0] == '#'
+}
+
+pub spec fn Entry.clashes_with(self, other: Entry) -> Bool {
+  @number == other.number
+    or unicode.name_key(@name) == unicode.name_key(other.name)
+    or unicode.name_key(@description) == unicode.name_key(other.description)
 }
