@@ -10,6 +10,9 @@ pub type Symbol = Int where 0 <= it < radix
 
 // Returns the capital letter or the digit that a symbol is written as.
 pub fn character_of(symbol: Symbol) -> u8 {
+  // This is a second copy of FORMAT.md's table, since an edit to `characters` would change what old
+  // tickets mean.
+  claim result == "23456789CDFHJKLMNPRTVWX"[symbol]
   claim result < 128 and result == result.upper_ascii()
 
   characters[symbol]
