@@ -6,7 +6,7 @@ pub type Shoe = left | right
 // The position of each case is its value in a code (FORMAT.md, "Body").
 pub type Shoes = left | right | both
 
-pub table includes(shoes: Shoes, shoe: Shoe) -> Bool {
+table includes(shoes: Shoes, shoe: Shoe) -> Bool {
   :left or :both  | :left  => true
   :right or :both | :right => true
   _               | _      => false
@@ -50,10 +50,14 @@ pub fn Order.for_pair(left: [RepairNumber], right: [RepairNumber]) -> Order? {
 
 pub fn Order.repairs_on(self, shoe: Shoe) -> List<RepairNumber> {
   claim every repair: RepairNumber { result.has(repair) == @asks_for(repair, shoe) }
+  claim every i in 1..result.size { result[i - 1] < result[i] }
 
   @jobs.filter(job => includes(job.shoes, shoe)).map(job => job.repair)
 }
 
 pub spec fn Order.asks_for(self, repair: RepairNumber, shoe: Shoe) -> Bool {
-  any job in @jobs { job.repair == repair and includes(job.shoes, shoe) }
+  just_that_shoe: Shoes = if shoe is :left { :left } else { :right }
+  any job in @jobs {
+    job.repair == repair and (job.shoes == just_that_shoe or job.shoes is :both)
+  }
 }
