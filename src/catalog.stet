@@ -145,6 +145,26 @@ pub spec fn Catalog.is_called(self, number: RepairNumber, name: Str) -> Bool {
 
 pub fn Catalog.repair(self, number: RepairNumber) -> read Repair? { @repairs.get(number) }
 
+// From the file to the lookups: a line's name leads to that line's repair.
+pub proof fn a_listed_repair_is_found(text: Str, at: Int) {
+  require 0 <= at < lines_of(text).size
+  claim if parse(text) returns catalog
+      and entry_in(unicode.trim(lines_of(text)[at])) is some(entry) {
+    catalog.number_of(entry.name) is some(number)
+      and catalog.repair(number) is some(repair)
+      and entry.matches(number, repair)
+  }
+}
+
+// And a number never leads to a repair that the file doesn't give it.
+pub proof fn a_found_repair_is_listed(text: Str, number: RepairNumber) {
+  claim if parse(text) returns catalog and catalog.repair(number) is some(repair) {
+    any line in lines_of(text) {
+      entry_in(unicode.trim(line)) is some(entry) and entry.matches(number, repair)
+    }
+  }
+}
+
 // Shows every repair, in the file's order.
 pub fn Catalog.listing(self) -> Text {
   var rows = List<List<Text>>()
