@@ -29,6 +29,13 @@ pub type Catalog {
     @by_description.get(unicode.name_key(repair.description)) == number
   }
 
+  // A description can't start a line of its own, such as a false heading.
+  claim every _, repair in @repairs { is_one_line(repair.description) }
+
+pub spec fn is_one_line(text: [u8]) -> Bool {
+  every byte in text { byte >= ' ' }
+}
+
 pub table LineProblem  | message: Str {
   malformed            | "expected a number, a name, a colon and a description, as in \"1 heel: new heel\""
   bad_number           | "a repair's number has to be a whole number from 1 to 9223372036854775807"
@@ -104,15 +111,13 @@ fn parse_line(line: Str) -> (RepairNumber, Repair) {
 }
 
 fn is_printable(text: Str) -> Bool {
-  // In particular, it can't break a line.
-  claim if result {
-    every byte in text { byte >= ' ' }
-  }
+  claim if result { is_one_line(text) }
 
   not text.chars.any(c => c.is_unsafe_to_print())
 }
 
 fn Catalog.add(edit self, number: RepairNumber, take repair: Repair) {
+  proved require is_one_line(repair.description)
   claim succeeds == (old self).has_room_for(number, repair)
   claim if succeeds {
     @repair(number) == repair and every other: RepairNumber {

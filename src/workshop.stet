@@ -1,5 +1,5 @@
 // The workshop's side: from a ticket code to the repairs in plain words.
-import ./catalog { Catalog }
+import ./catalog { Catalog, is_one_line }
 import ./order { RepairNumber }
 import ./ticket
 
@@ -58,13 +58,54 @@ fn descriptions_of(shop: Catalog, numbers: [RepairNumber]) -> List<Text> {
 }
 
 pub fn Work.in_words(self) -> Text {
+  // Each shoe's repairs are under that shoe's heading, and there's nothing else.
+  claim if are_lines(@left) and are_lines(@right) {
+    result.parts('\n') == section("Left shoe:", @left) + section("Right shoe:", @right) + [""]
+  }
+
+  proof if are_lines(@left) and are_lines(@right) {
+    lines_read_back(section("Left shoe:", @left) + section("Right shoe:", @right))
+  }
+
   shoe_in_words("Left", @left) + shoe_in_words("Right", @right)
 }
 
 fn shoe_in_words(side: Str, descriptions: [Text]) -> Text {
+  claim result == ended(section("{side} shoe:", descriptions))
+
   if descriptions.is_empty() { return "{side} shoe: no repairs\n" }
 
   var text = "{side} shoe:\n"
-  for description in descriptions { text.add("  - {description}\n") }
+  for at, description in descriptions {
+    invariant text
+      == "{side} shoe:\n".bytes + ended(descriptions[..at].map(done => "  - " + done.bytes))
+
+    text.add("  - {description}\n")
+  }
+
   text
+}
+
+pub spec fn are_lines(descriptions: [Text]) -> Bool {
+  every description in descriptions { is_one_line(description) }
+}
+
+// The lines that one shoe gets.
+pub spec fn section(heading: [u8], descriptions: [Text]) -> [[u8]] {
+  if descriptions.is_empty() { return [heading + " no repairs"] }
+  [heading] + descriptions.map(description => "  - " + description.bytes)
+}
+
+// Joins lines into text, with a line break after each.
+spec fn ended(lines: [[u8]]) -> [u8] { lines.flat_map(line => line + ['\n']) }
+
+proof fn lines_read_back(lines: [[u8]]) {
+  require every line in lines { not line.has('\n') }
+  claim ended(lines).parts('\n') == lines + [""]
+
+  if lines.size > 0 {
+    lines_read_back(lines[1..])
+    prove ended(lines) == lines[0] + ['\n'] + ended(lines[1..])
+    parts_join(lines[0], '\n', ended(lines[1..]))
+  }
 }
