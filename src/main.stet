@@ -1,9 +1,13 @@
 // repair-ticket: reads the command line and the shop's list, and prints the answer or what's wrong.
+part main_rules
+
 import cli
 import io
 import printf
 import ./catalog { Catalog }
 import ./counter
+import ./order { RepairNumber }
+import ./ticket
 import ./workshop
 
 // Turns shoe repairs into a ticket code, and a ticket code back into repairs.
@@ -54,17 +58,31 @@ fn load_catalog(file: cli.File?) -> Catalog {
 }
 
 fn split_names(arguments: [Text]) -> List<Text> {
+  claim result == arguments.flat_map(argument => argument.parts(','))
+
   var names = List<Text>()
-  for argument in arguments {
-    for name in argument.split(',') { names.push(name) }
+  for at, argument in arguments {
+    invariant names == arguments[..at].flat_map(done => done.parts(','))
+
+    for name in argument.split(',') {
+      invariant names + _rest.remaining()
+        == arguments[..at].flat_map(done => done.parts(',')) + argument.parts(',')
+
+      names.push(name)
+    }
   }
 
   names
 }
 
 fn encode(shop: Catalog, order: Encode) -> Text {
-  left = split_names(order.left + order.both)
-  right = split_names(order.right + order.both)
+  claim if succeeds { is_code_for(shop, order, result) }
+  claim if succeeds { is_clear(shop, order) }
+  claim if fails { not is_clear(shop, order) }
+
+  both = split_names(order.both)
+  left = split_names(order.left) + both
+  right = split_names(order.right) + both
   code = counter.code_for(shop, left, right) catch problem {
     fail Failure { exit_code: refused_code, message: problem.message() }
   }

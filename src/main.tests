@@ -163,3 +163,34 @@ test "both commands match the model" (
       == printed("Left shoe:{model_words(left)}\nRight shoe:{model_words(right)}\n")
   })
 }
+
+// The proofs begin once the options have been read, so this tries each way to spell them.
+test "every mix of the options puts each repair on its own shoe, or is refused" with scenarios {
+  (left_flag, right_flag, both_flag) = each(
+    ("--left ", "--right ", "--both "),
+    ("--left=", "--right=", "--both="),
+    ("-l ", "-r ", "-b "),
+  )
+
+  choices: List<List<Int>> = [[], [1], [2], [3, 1]]
+  left = choices[each(0..choices.size)]
+  in_shop(() => {
+    for right in choices {
+      for both in choices {
+        typed = option(right_flag, right) + option(both_flag, both) + option(left_flag, left)
+        outcome = run_command("encode{typed}")
+        if typed.is_empty() or both.any(number => left.has(number) or right.has(number)) {
+          expect outcome.exit_code == 1 and outcome.stdout == ""
+        } else {
+          expect outcome == printed("{model_code(left + both, right + both)}\n")
+        }
+      }
+    }
+  })
+}
+
+fn option(flag: Str, numbers: [Int]) -> Text {
+  if numbers.is_empty() { return "" }
+  names = ["heel", "sole", "stitching"]
+  " {flag}{numbers.map(number => names[number - 1]).join(",")}"
+}
