@@ -6,7 +6,7 @@ import io
 import printf
 import ./catalog { Catalog }
 import ./counter
-import ./order { RepairNumber }
+import ./order { Order, RepairNumber }
 import ./ticket
 import ./workshop
 
@@ -91,6 +91,12 @@ fn encode(shop: Catalog, order: Encode) -> Text {
 }
 
 fn decode(shop: Catalog, code: Str) -> Text {
+  claim if succeeds {
+    ticket.decode(code) returns order and shows(shop, order, result)
+  }
+
+  claim succeeds == is_readable(shop, code)
+
   work = workshop.work_for(shop, code) catch problem {
     fail Failure { exit_code: refused_code, message: "code rejected: {problem.message()}" }
   }
