@@ -36,12 +36,14 @@ Encode is cli.Cli {
 // Why a run ended without an answer.
 data Failure { exit_code: u8, message: Text }
 
+const default_list: Path = "repairs.txt"
+
 const refused_code: u8 = 1
 const bad_setup_code: u8 = 2
 const lost_output_code: u8 = 3
 
 fn load_catalog(file: cli.File?) -> Catalog {
-  path: Path = if file is some(named) { named.path() } else { "repairs.txt" }
+  path: Path = if file is some(named) { named.path() } else { default_list }
   text = io.read_text(path) catch e {
     message = "can't read the list of repairs: {e.unquoted()}"
     fail Failure { exit_code: bad_setup_code, message }
@@ -77,8 +79,7 @@ fn split_names(arguments: [Text]) -> List<Text> {
 
 fn encode(shop: Catalog, order: Encode) -> Text {
   claim if succeeds { is_code_for(shop, order, result) }
-  claim if succeeds { is_clear(shop, order) }
-  claim if fails { not is_clear(shop, order) }
+  claim succeeds == is_clear(shop, order)
 
   both = split_names(order.both)
   left = split_names(order.left) + both
@@ -104,14 +105,19 @@ fn decode(shop: Catalog, code: Str) -> Text {
   work.in_words()
 }
 
-fn run(options: Options) {
-  shop = load_catalog(options.repairs)
-  answer = match options.command {
+fn answer_to(shop: Catalog, command: Command) -> Text {
+  claim succeeds == has_answer(shop, command)
+  claim if succeeds { is_answer(shop, command, result) }
+
+  match command {
     :encode(order) => encode(shop, order)
     :decode(code) => decode(shop, code.text())
     :list => shop.listing()
   }
+}
 
+fn run(options: Options) {
+  answer = answer_to(load_catalog(options.repairs), options.command)
   io.write_stdout(answer) catch e {
     fail Failure {
       exit_code: lost_output_code,
@@ -121,6 +127,21 @@ fn run(options: Options) {
 }
 
 fn main() -> u8 {
+  // Apart from the help, all that it prints is the answer to the command, by the list that it read.
+  claim never uses Stdout except [cli.read, cli.report, io.write_stdout]
+  claim io.write_stdout.calls.size <= 1
+  claim before io.write_stdout(output) { was_asked_for(output) }
+
+  // Once the command line is read, each exit code means what README.md says. So there's no other
+  // way to end without an answer.
+  claim cli.read<Options> failed _ or match result {
+    0 => io.write_stdout returned _
+    1 => io.write_stdout never called and was_refused()
+    2 => io.write_stdout never called and had_bad_list()
+    3 => io.write_stdout failed _
+    else => false
+  }
+
   options = cli.read<Options>("repair-ticket") catch e { return cli.report(e) }
   run(options) catch failure {
     io.print_error("repair-ticket: {printf.replace_control_chars(failure.message)}")

@@ -41,6 +41,28 @@ test "a list that's missing or wrong is refused" with scenarios {
   })
 }
 
+test "one bad line stops every command, even one that doesn't need it" with scenarios {
+  command = each("list", "encode -l heel", "decode 227")
+  in_shop(() => {
+    write_file("repairs.txt", "1 heel: new heel\n2 sole: New Heel\n")
+    expect run_command(command)
+      == failed(2, "line 2 of the list of repairs: an earlier repair has the same description")
+
+    write_file("repairs.txt", concat(["1 heel: new heel\n2 sole: new ", [0xFF]]))
+    expect run_command(command)
+      == failed(2, "can't read the list of repairs: repairs.txt: it isn't UTF-8 text")
+  })
+}
+
+test "both commands use the list that's named, and not repairs.txt" with scenarios {
+  in_shop(() => {
+    write_file("boots.txt", "1 zip: new zipper\n")
+    expect run_command("encode -f boots.txt -l zip") == printed("227\n")
+    expect run_command("decode 227 -f boots.txt")
+      == printed("Left shoe:\n  - new zipper\nRight shoe: no repairs\n")
+  })
+}
+
 test "an order has one code, however it's typed" with scenarios {
   in_shop(() => {
     expect run_command("encode --left heel --right stitching,sole") == printed("2334N\n")
@@ -95,6 +117,25 @@ test "a bad code shows no repairs" with scenarios {
     expect run_command("decode '233 4N'") == rejected("character 4 is never used in a code")
     expect run_command("decode ''") == rejected("it's too short")
     expect run_command("decode RR2") == rejected("it doesn't stand for any order")
+  })
+}
+
+// No claim covers the messages, where a guess at the code could get out.
+test "no wrong character gets a hint of the right one" with scenarios {
+  code = "2334N"
+  at = each(0..code.size)
+  in_shop(() => {
+    for wrong in "23456789CDFHJKLMNPRTVWX01OSZ-".chars {
+      if wrong == Char(code[at]) { continue }
+
+      reason = if wrong is '0' | '1' | 'O' | 'S' | 'Z' | '-' {
+        "character {at + 1} is never used in a code"
+      } else {
+        "its check characters don't match the rest"
+      }
+
+      expect run_command("decode {code[..at]}{wrong}{code[at + 1..]}") == rejected(reason)
+    }
   })
 }
 

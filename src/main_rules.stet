@@ -1,6 +1,56 @@
 // What each command has to print, in terms of what was typed. Only claims use this.
 part of main
 
+// The command line and the list that this run read have this answer.
+spec fn was_asked_for(output: [u8]) -> Bool {
+  any cli.read<Options> returned options {
+    any io.read_text(path) returned text {
+      is_list_for(options, path)
+        and catalog.parse(text) returns shop
+        and is_answer(shop, options.command, output)
+    }
+  }
+}
+
+// They have no answer, since the order isn't clear or the code can't be read.
+spec fn was_refused() -> Bool {
+  any cli.read<Options> returned options {
+    any io.read_text(path) returned text {
+      is_list_for(options, path)
+        and catalog.parse(text) returns shop
+        and not has_answer(shop, options.command)
+    }
+  }
+}
+
+spec fn had_bad_list() -> Bool {
+  io.read_text failed _ or any io.read_text returned text { catalog.parse(text) fails }
+}
+
+spec fn is_list_for(options: Options, path: Path) -> Bool {
+  if options.repairs is some(named) { path == named.path() } else { path == default_list }
+}
+
+spec fn has_answer(shop: Catalog, command: Command) -> Bool {
+  opaque
+
+  match command {
+    :encode(typed) => is_clear(shop, typed)
+    :decode(code) => is_readable(shop, code.text())
+    :list => true
+  }
+}
+
+spec fn is_answer(shop: Catalog, command: Command, output: [u8]) -> Bool {
+  opaque
+
+  match command {
+    :encode(typed) => output.utf8() is some(line) and is_code_for(shop, typed, line)
+    :decode(code) => ticket.decode(code.text()) returns order and shows(shop, order, output)
+    :list => output == shop.listing()
+  }
+}
+
 spec fn mentions(shop: Catalog, arguments: [Text], repair: RepairNumber) -> Bool {
   counter.is_named(shop, split_names(arguments), repair)
 }
@@ -16,6 +66,7 @@ spec fn is_code_for(shop: Catalog, typed: Encode, output: Str) -> Bool {
   }
 }
 
+// There's at least one name, each is in the list, and neither shoe gets a repair twice.
 spec fn is_clear(shop: Catalog, typed: Encode) -> Bool {
   left = split_names(typed.left)
   right = split_names(typed.right)
