@@ -1,4 +1,6 @@
 // The two check characters, and why they catch slips (FORMAT.md, "Check characters").
+part checks_two_wrong
+
 import ./alphabet { Symbol, radix }
 
 pub const count = 2

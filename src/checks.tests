@@ -25,3 +25,7 @@ test "any two wrong characters are caught in a code of 24 characters" {
     }
   }
 }
+
+test "in a code of 25 characters, two wrong ones can pass" {
+  expect of([1] + List.filled(21, Symbol(0)) + [22]) == of(List.filled(25 - count, Symbol(0)))
+}

@@ -73,6 +73,20 @@ pub proof fn swap_is_rejected(code: Str, slip: Str, at: Int) {
   }
 }
 
+// Two wrong characters are rejected too, in a code of up to 24.
+pub proof fn two_wrong_characters_are_rejected(code: Str, slip: Str, first: Int, second: Int) {
+  require slip.size == code.size, 0 <= first < second < code.size <= 24
+  require slip[first].upper_ascii() != code[first].upper_ascii()
+  require slip[second].upper_ascii() != code[second].upper_ascii()
+  require every i in 0..code.size { i == first or i == second or slip[i] == code[i] }
+  claim if decode(code) succeeds { decode(slip) fails }
+
+  if decode(code) returns meant and decode(slip) returns misread {
+    symbols_match_where_characters_do(code, symbols_for(meant), slip, symbols_for(misread))
+    checks.catch_two_wrong_symbols(symbols_for(meant), symbols_for(misread), first, second)
+  }
+}
+
 // An order's code as FORMAT.md defines it.
 pub spec fn symbols_for(order: Order) -> [Symbol] {
   claim checks.passes(result)
