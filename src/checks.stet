@@ -1,5 +1,5 @@
 // The two check characters, and why they catch slips (FORMAT.md, "Check characters").
-part checks_two_wrong
+part checks_dropped, checks_two_wrong
 
 import ./alphabet { Symbol, radix }
 

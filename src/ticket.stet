@@ -87,6 +87,20 @@ pub proof fn two_wrong_characters_are_rejected(code: Str, slip: Str, first: Int,
   }
 }
 
+// If a character before the check characters is dropped or added, both codes can be accepted only
+// if it's a 2, and the weighted check of what comes before it is 0.
+pub proof fn only_a_2_can_be_dropped_or_added(longer: Str, shorter: Str, at: Int) {
+  require 0 <= at < longer.size - 2, shorter.bytes == longer.bytes.without(at)
+  claim if decode(longer) returns order and decode(shorter) succeeds {
+    longer[at] == '2' and checks.weighted_check(symbols_for(order)[..at]) == 0
+  }
+
+  if decode(longer) returns one and decode(shorter) returns other {
+    symbols_match_where_characters_do(longer, symbols_for(one), shorter, symbols_for(other))
+    checks.miss_only_an_idle_zero(symbols_for(one), symbols_for(other), at)
+  }
+}
+
 // An order's code as FORMAT.md defines it.
 pub spec fn symbols_for(order: Order) -> [Symbol] {
   claim checks.passes(result)
