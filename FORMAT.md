@@ -54,9 +54,46 @@ never a multiple of 23. In a code of any length:
 - A wrong check character, or a swap of the two, leaves the body alone, and it has only one pair of
   check characters.
 
-The plain check makes other slips unlikely to pass. Any two wrong characters are caught in a code of
-up to 24 characters. A dropped or an extra character is very likely to be caught, but not certain
-to be: a random string has the right check characters one time in 529.
+With the plain check as well, any two wrong characters are caught in a code of up to 24 characters.
+In a longer one, two that are 22 places apart can pass.
+
+## Dropped and extra characters
+These aren't always caught, and one that gets through reads as another order. A random string has
+the right check characters one time in 529, but that isn't the rate for these slips, because the
+checks have a blind spot.
+
+The character `2` has the value 0. It adds nothing to the plain check, and if the weighted check is
+0 so far, it leaves that at 0 too. So **a `2` that's dropped from the body or added to it at such a
+place always passes both checks.** One such place is just after a code's first character, if that's
+`R`, since 5 × 1 + 18 = 23. Any other character that's dropped from the body or added to it is
+caught, and so is a `2` anywhere else in the body.
+
+A dropped check character, or an extra character after the first check character, changes where the
+body seems to end. It passes if the last two characters happen to fit the rest.
+
+These examples use the sample list, repairs.txt.
+
+| The code | means | Miscopied as | it reads as |
+|-|-|-|-|
+| `R22R2` | glue and insole on the left | `R2R2` | glue on the left |
+| `RD6D` | stretch on the left | `R2D6D` | glue and zipper on the left |
+| `77FD` | sole and tip on both | `77F` | sole on both |
+
+The counts below are for the 91,770 orders of up to four repairs from that list, whose numbers are 1
+to 14. A repair for both shoes counts as one. Each slip is tried once at each place in each code.
+
+| Slip | Tried | Read as another order | About one in |
+|-|-:|-:|-:|
+| Any character dropped | 566,772 | 2,353 | 241 |
+| - a `2` in the body | 37,470 | 2,027 | 18 |
+| - any other in the body | 345,762 | 0 | |
+| - a check character | 183,540 | 326 | 563 |
+| Any character of the alphabet added | 15,146,466 | 15,369 | 986 |
+| - a character written twice | 566,772 | 1,621 | 350 |
+
+They're averages over those orders, and not odds for any one ticket: a given slip in a given code
+passes every time or never. A shop's own rates depend on which orders are common, and on its list,
+since a slip is also caught if it leads to a repair that isn't listed.
 
 ## Example
 The left shoe needs a new heel (repair 1), and the right a new sole (2) and stitching (3).

@@ -39,6 +39,16 @@ You can add, reorder and reword lines while tickets are out. **Never renumber a 
 old number,** since earlier tickets would then read as the wrong repair. For the same reason, the
 counter and the workshop have to use the same numbers.
 
+## Slips that can get through
+**A dropped or an extra character isn't always caught,** and the code then reads as another order.
+`R22R2` is glue and an insole on the left, but copied as `R2R2` it's glue alone.
+
+With the sample list, over all orders of up to four repairs, about one dropped character in 241 gets
+through. So does one doubled character in 350, and one extra character of any kind in 986. The weak
+spot is the character `2`: of the 2s that are dropped before the last two characters, one in 18
+gets through. So count a code's characters when you copy it, and its 2s above all.
+[FORMAT.md](FORMAT.md#dropped-and-extra-characters) has the reason and the counts.
+
 ## What's proved, and what's tested
 Proved, for orders and codes of any length:
 - A code decodes to exactly the repairs that went in, each on the correct shoe.
@@ -53,5 +63,3 @@ Only tested:
 - Reading the command line and the list, finding the repairs in it, and printing the answer.
 - That the alphabet's characters are the ones in FORMAT.md.
 - That any two wrong characters are caught in a code of up to 24 characters.
-
-A dropped or an extra character is very likely to be caught, but that isn't guaranteed.

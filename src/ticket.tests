@@ -47,6 +47,9 @@ test "a dropped or an extra character can turn a code into another order's" {
   expect decode("R22R2") == Order.for_pair([7, 8], [])
   expect decode("R2R2") == Order.for_pair([7], [])
 
+  expect decode("RD6D") == Order.for_pair([10], [])
+  expect decode("R2D6D") == Order.for_pair([7, 11], [])
+
   expect decode("77FD") == Order.for_pair([2, 4], [2, 4])
   expect decode("77F") == Order.for_pair([2], [2])
 }
