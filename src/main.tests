@@ -235,3 +235,20 @@ fn option(flag: Str, numbers: [Int]) -> Text {
   names = ["heel", "sole", "stitching"]
   " {flag}{numbers.map(number => names[number - 1]).join(",")}"
 }
+
+const sample_list: [u8] = embed "../repairs.txt"
+
+test "the examples in README.md hold for the sample list" with scenarios {
+  in_shop(() => {
+    write_file("repairs.txt", sample_list)
+    expect run_command("encode --left heel --right stitching,sole") == printed("2334N\n")
+    expect run_command("decode 2334N")
+      == printed("Left shoe:\n  - new heel\nRight shoe:\n  - new sole\n  - stitching\n")
+    expect run_command("decode 233N4") == rejected("its check characters don't match the rest")
+    expect run_command("encode --both heel,polish --left zipper") == printed("4LJ76\n")
+
+    expect run_command("encode --left glue,insole") == printed("R22R2\n")
+    expect run_command("decode R2R2")
+      == printed("Left shoe:\n  - reglue the sole\nRight shoe: no repairs\n")
+  })
+}
