@@ -142,6 +142,8 @@ fn main() -> u8 {
     else => false
   }
 
+  claim never panics
+
   options = cli.read<Options>("repair-ticket") catch e { return cli.report(e) }
   run(options) catch failure {
     io.print_error("repair-ticket: {printf.replace_control_chars(failure.message)}")
