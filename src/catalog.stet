@@ -113,6 +113,13 @@ fn parse_line(line: Str) -> (RepairNumber, Repair) {
 fn is_printable(text: Str) -> Bool {
   claim if result { is_one_line(text) }
 
+  // A control byte would be a control character.
+  prove every at in 0..text.size {
+    if text[at] < ' ' { utf8_chars(text).has(Int(text[at])) }
+  } by {
+    if text[at] < ' ' { ascii_byte_is_a_character(text, at) }
+  }
+
   not text.chars.any(c => c.is_unsafe_to_print())
 }
 

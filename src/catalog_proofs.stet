@@ -1,4 +1,4 @@
-// Why looking a repair up in the catalog is as good as comparing it with each earlier line.
+// The lemmas behind the catalog's claims.
 part of catalog
 
 spec fn Catalog.has_room_for(self, number: RepairNumber, repair: Repair) -> Bool {
@@ -7,6 +7,7 @@ spec fn Catalog.has_room_for(self, number: RepairNumber, repair: Repair) -> Bool
     and not @by_description.has(unicode.name_key(repair.description))
 }
 
+// Looking a repair up in the catalog is as good as comparing it with each earlier line.
 proof fn room_means_no_clash(
   catalog: Catalog,
   lines: [Str],
@@ -20,4 +21,12 @@ proof fn room_means_no_clash(
     and entry.matches(number, repair)
   claim if is_sound(lines, at) { catalog.has_room_for(number, repair) }
   claim if catalog.has_room_for(number, repair) { is_sound(lines, at) }
+}
+
+proof fn ascii_byte_is_a_character(text: Str, at: Int) {
+  require 0 <= at < text.size, text[at] < 128
+  claim utf8_chars(text).has(Int(text[at]))
+
+  utf8_chars_cut(text, at)
+  prove utf8_chars(text.bytes[at..])[0] == text[at]
 }

@@ -57,10 +57,10 @@ fn Figures.add_slips_in(edit self, code: Str) {
 }
 
 // Tries each order that has these jobs and then one or more others.
-fn Figures.add_orders_after(edit self, earlier: List<Job>) {
+fn Figures.add_orders_after(edit self, earlier: [Job]) {
   for repair in (earlier.last()?.repair else 0) + 1..=listed_repairs {
     for shoes in Shoes.all {
-      jobs = earlier + [Job { repair, shoes }]
+      jobs = (copy earlier) + [Job { repair, shoes }]
       @add_slips_in(ticket.encode(Order { jobs }))
       if jobs.size < most_jobs { @add_orders_after(jobs) }
     }
