@@ -28,5 +28,4 @@ proof fn ascii_byte_is_a_character(text: Str, at: Int) {
   claim utf8_chars(text).has(Int(text[at]))
 
   utf8_chars_cut(text, at)
-  prove utf8_chars(text.bytes[at..])[0] == text[at]
 }

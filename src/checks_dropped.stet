@@ -25,8 +25,5 @@ proof fn effect_of_a_dropped_symbol(longer: [Symbol], shorter: [Symbol], at: Int
   last = longer.size - 1
   if at < last {
     effect_of_a_dropped_symbol(longer[..last], shorter[..last - 1], at)
-    prove longer[..last][..at] == longer[..at]
-  } else {
-    prove shorter == longer[..at]
   }
 }

@@ -28,8 +28,6 @@ spec fn weight(following: Int) -> Int {
 proof fn weights_differ(distance: Int) {
   require 1 <= distance <= 21
   claim weight(distance) != 1
-
-  unfold weight(21) 22
 }
 
 proof fn effect_of_a_wrong_symbol(body: [Symbol], slip: [Symbol], at: Int) {
@@ -41,11 +39,7 @@ proof fn effect_of_a_wrong_symbol(body: [Symbol], slip: [Symbol], at: Int) {
   ) % 23 == 0
 
   last = body.size - 1
-  if at < last {
-    effect_of_a_wrong_symbol(body[..last], slip[..last], at)
-  } else {
-    prove slip[..last] == body[..last]
-  }
+  if at < last { effect_of_a_wrong_symbol(body[..last], slip[..last], at) }
 }
 
 proof fn two_wrong_symbols_move_a_check(body: [Symbol], slip: [Symbol], first: Int, second: Int) {

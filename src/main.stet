@@ -64,8 +64,6 @@ fn split_names(arguments: [Text]) -> List<Text> {
 
   var names = List<Text>()
   for at, argument in arguments {
-    invariant names == arguments[..at].flat_map(done => done.parts(','))
-
     for name in argument.split(',') {
       invariant names + _rest.remaining()
         == arguments[..at].flat_map(done => done.parts(',')) + argument.parts(',')

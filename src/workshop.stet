@@ -106,6 +106,5 @@ proof fn lines_read_back(lines: [[u8]]) {
   if lines.size > 0 {
     lines_read_back(lines[1..])
     prove ended(lines) == lines[0] + ['\n'] + ended(lines[1..])
-    parts_join(lines[0], '\n', ended(lines[1..]))
   }
 }
