@@ -24,4 +24,5 @@
   A shoe with none says "no repairs".
 - The list is UTF-8, and has at least one repair. No two repairs share a number, a name or a
   description, ignoring case. A name may have spaces, but no comma or colon, and neither a name nor a
-  description may have a control character. One bad line stops every command, and is named.
+  description may have a control character. One bad line stops every command, and the first one is
+  named.

@@ -50,16 +50,38 @@ gets through. So count a code's characters when you copy it, and its 2s above al
 [FORMAT.md](FORMAT.md#dropped-and-extra-characters) has the reason and the counts.
 
 ## What's proved, and what's tested
-Proved, for orders and codes of any length:
-- A code decodes to exactly the repairs that went in, each on the correct shoe.
+Proved, for lists, orders and codes of any length:
+- The code that `encode` prints holds just the repairs that were named: those after `--left` and
+  `--both` for the left shoe, and those after `--right` and `--both` for the right.
+- With the same list, `decode` accepts that code. It prints each shoe's repairs under that shoe's
+  heading, each once and on a line of its own, by ascending number.
 - A code with one wrong character, or with two different neighboring characters swapped, is
-  rejected, check characters included. A small letter counts as its capital.
-- The only codes that are accepted are those that the program would write, and their packing and
-  check characters are as FORMAT.md defines them.
-- An order is refused only if it's empty, or a name isn't found or is repeated for one shoe. A valid
-  code is rejected only if one of its repairs isn't found.
+  rejected, check characters included. So is one with two wrong characters, if it has at most 24. A
+  small letter counts as its capital.
+- A character that's dropped or added before the check characters is caught, unless it's a `2` at a
+  place where FORMAT.md's weighted check is 0.
+- The only codes that are accepted are those that the program would write, and their alphabet,
+  packing and check characters are as FORMAT.md defines them.
+- The repairs are just those on the list's lines, each with its line's number, name and description,
+  and every listed name is found. A list is refused only if it can't be read, has no repairs or
+  breaks a rule in NOTES.md, and a list that breaks one is always refused.
+- An order is refused exactly when it's empty, or a name isn't listed or is repeated for one shoe. A
+  valid code is rejected exactly when one of its repairs isn't listed.
+- Apart from the help, nothing but the answer goes to standard output, so a rejected code shows no
+  repairs. Once the command line has been read, the exit code is 0 only if the answer was written,
+  and is otherwise as described above.
+- The program doesn't crash, unless it runs out of memory.
+
+The proofs start from the options as Stet's library has parsed them, and from the file's text as the
+library has read it. They also take the library's word for which names differ only in case, which
+characters are spaces, and which are unsafe to print.
 
 Only tested:
-- Reading the command line and the list, finding the repairs in it, and printing the answer.
-- That the alphabet's characters are the ones in FORMAT.md.
-- That any two wrong characters are caught in a code of up to 24 characters.
+- That `--left`, `-l` and the other spellings fill in the right options, that the list is
+  `repairs.txt` by default, and the exit code for a bad command line.
+- That names match whatever their case and the spaces around them.
+- The error messages: that they give the right reason, and never suggest a correction.
+- What `list` prints.
+- How often a dropped or an extra character gets through. `test/dropped_and_extra.stet` counts every
+  case behind the figures above. Nothing is proved about a dropped check character, or a character
+  that's added after the first of them.
