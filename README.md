@@ -63,8 +63,8 @@ Proved, for lists, orders and codes of any length:
 - The only codes that are accepted are those that the program would write, and their alphabet,
   packing and check characters are as FORMAT.md defines them.
 - The repairs are just those on the list's lines, each with its line's number, name and description,
-  and every listed name is found. A list is refused only if it can't be read, has no repairs or
-  breaks a rule in NOTES.md, and a list that breaks one is always refused.
+  and every listed name is found. A list that could be read is refused exactly when it has no
+  repairs, or has a line that isn't in the form above or breaks a rule in NOTES.md.
 - An order is refused exactly when it's empty, or a name isn't listed or is repeated for one shoe. A
   valid code is rejected exactly when one of its repairs isn't listed.
 - Apart from the help, nothing but the answer goes to standard output, so a rejected code shows no
@@ -80,6 +80,7 @@ Only tested:
 - That `--left`, `-l` and the other spellings fill in the right options, that the list is
   `repairs.txt` by default, and the exit code for a bad command line.
 - That names match whatever their case and the spaces around them.
+- That the list refuses unprintable characters beyond ASCII's first 32, which are proved.
 - The error messages: that they give the right reason, and never suggest a correction.
 - What `list` prints.
 - How often a dropped or an extra character gets through. `test/dropped_and_extra.stet` counts every
