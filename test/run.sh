@@ -32,9 +32,21 @@ Right shoe:
 check 1 '' decode 233N4
 check 1 '' decode "$(printf '23\3774N')"
 
-# A code that couldn't be printed mustn't look like a success.
-if [ -c /dev/full ]; then
+# Output that couldn't be printed mustn't look like a success, or like a crash.
+check_full_disk() {
   code=0
-  "$PROGRAM" encode --left heel > /dev/full 2> err || code=$?
-  [ "$code" = 3 ]
+  "$PROGRAM" "$@" > /dev/full 2> err || code=$?
+  if [ "$code" != 3 ]; then
+    echo "$* > /dev/full: exited with $code: $(cat err)"
+    exit 1
+  fi
+}
+
+if [ -c /dev/full ]; then
+  check_full_disk encode --left heel
+  check_full_disk decode 2334N
+  check_full_disk list
+  check_full_disk --help
+  check_full_disk encode -h
+  check_full_disk help decode
 fi
