@@ -125,17 +125,20 @@ fn run(options: Options) {
 }
 
 fn main() -> u8 {
-  // Apart from the help, all that it prints is the answer to the command, by the list that it read.
+  // All that it prints is the help, or the answer to the command by the list that it read.
   claim never uses Stdout except [cli.read, cli.report, io.write_stdout]
   claim io.write_stdout.calls.size <= 1
-  claim before io.write_stdout(output) { was_asked_for(output) }
+  claim before io.write_stdout(output) { wanted_help() or was_asked_for(output) }
 
-  // Once the command line is read, each exit code means what README.md says. So there's no other
-  // way to end without an answer.
-  claim cli.read<Options> failed _ or match result {
+  // The library would print the help by itself, and then choose its own exit code.
+  claim before cli.read<Options>(prints_help: prints) { not prints }
+  claim before cli.report(error) { error.reason is not :help }
+
+  // Each exit code means what README.md says. So there's no other way to end without an answer.
+  claim match result {
     0 => io.write_stdout returned _
     1 => io.write_stdout never called and was_refused()
-    2 => io.write_stdout never called and had_bad_list()
+    2 => io.write_stdout never called and (had_bad_command_line() or had_bad_list())
     3 => io.write_stdout failed _
     else => false
   }

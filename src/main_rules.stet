@@ -23,6 +23,12 @@ spec fn was_refused() -> Bool {
   }
 }
 
+spec fn wanted_help() -> Bool {
+  any cli.read<Options> failed error { error.reason is :help }
+}
+
+spec fn had_bad_command_line() -> Bool { cli.read<Options> failed _ and not wanted_help() }
+
 spec fn had_bad_list() -> Bool {
   io.read_text failed _ or any io.read_text returned text { catalog.parse(text) fails }
 }
