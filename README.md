@@ -67,9 +67,9 @@ Proved, for lists, orders and codes of any length:
   repairs, or has a line that isn't in the form above or breaks a rule in NOTES.md.
 - An order is refused exactly when it's empty, or a name isn't listed or is repeated for one shoe. A
   valid code is rejected exactly when one of its repairs isn't listed.
-- Apart from the help, nothing but the answer goes to standard output, so a rejected code shows no
-  repairs. Once the command line has been read, the exit code is 0 only if the answer was written,
-  and is otherwise as described above.
+- Unless help was asked for, nothing but the answer goes to standard output, so a rejected code
+  shows no repairs. The exit code is 0 only if the answer or the help was written, and is otherwise
+  as described above.
 - The program doesn't crash, unless it runs out of memory.
 
 The proofs start from the options as Stet's library has parsed them, and from the file's text as the
@@ -77,12 +77,12 @@ library has read it. They also take the library's word for which names differ on
 characters are spaces, and which are unsafe to print.
 
 Only tested:
-- That `--left`, `-l` and the other spellings fill in the right options, that the list is
-  `repairs.txt` by default, and the exit code for a bad command line.
+- That `--left`, `-l` and the other spellings fill in the right options, and that the list is
+  `repairs.txt` by default.
 - That names match whatever their case and the spaces around them.
 - That the list refuses unprintable characters beyond ASCII's first 32, which are proved.
 - The error messages: that they give the right reason, and never suggest a correction.
-- What `list` prints.
+- What `list` and the help print.
 - How often a dropped or an extra character gets through. `test/dropped_and_extra.stet` counts every
   case behind the figures above. Nothing is proved about a dropped check character, or a character
   that's added after the first of them.

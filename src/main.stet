@@ -114,14 +114,25 @@ fn answer_to(shop: Catalog, command: Command) -> Text {
   }
 }
 
-fn run(options: Options) {
-  answer = answer_to(load_catalog(options.repairs), options.command)
-  io.write_stdout(answer) catch e {
+fn print(output: Str) {
+  io.write_stdout(output) catch e {
     fail Failure {
       exit_code: lost_output_code,
       message: "the output is incomplete: {e.unquoted()}",
     }
   }
+}
+
+// Returns the exit code, unless it fails.
+fn run() -> u8 {
+  options = cli.read<Options>("repair-ticket", prints_help: false) catch e {
+    if e.reason is not :help { return cli.report(e) }
+    print(e.help.map(line => "{line.unquoted()}\n").join(""))
+    return 0
+  }
+
+  print(answer_to(load_catalog(options.repairs), options.command))
+  0
 }
 
 fn main() -> u8 {
@@ -145,11 +156,8 @@ fn main() -> u8 {
 
   claim never panics
 
-  options = cli.read<Options>("repair-ticket") catch e { return cli.report(e) }
-  run(options) catch failure {
+  run() catch failure {
     io.print_error("repair-ticket: {printf.replace_control_chars(failure.message)}")
-    return failure.exit_code
+    failure.exit_code
   }
-
-  0
 }

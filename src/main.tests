@@ -27,6 +27,18 @@ test "the list comes from repairs.txt, unless another file is named" with scenar
   })
 }
 
+test "the help needs no list" with scenarios {
+  command = each("decode --help", "decode -h", "help decode")
+  scenarios.run(main, autostart: false, () => {
+    expect run_command(command) == printed(
+      "usage: repair-ticket decode [options] CODE\n"
+        + "print the order that a code stands for\n"
+        + "  -f, --repairs FILE  the shop's list of repairs (default: repairs.txt)\n"
+        + "  -h, --help\n"
+    )
+  })
+}
+
 test "a list that's missing or wrong is refused" with scenarios {
   in_shop(() => {
     expect run_command("list -f gone.txt")
