@@ -48,12 +48,12 @@ fn numbers_of(shop: Catalog, names: [Text], shoe: Shoe) -> List<RepairNumber> {
     result.size == names.size and every i, name in names { shop.number_of(name) == result[i] }
   }
 
-  var numbers = List<RepairNumber>()
+  var numbers = List<RepairNumber>(), seen = Set<RepairNumber>()
   for name in names {
     number = shop.number_of(name) else fail OrderProblem.unknown_name(name)
 
     // A code can't say "twice", and the second may have been meant for the other shoe.
-    if numbers.has(number) { fail OrderProblem.named_twice(name, shoe) }
+    if not seen.add(number) { fail OrderProblem.named_twice(name, shoe) }
     numbers.push(number)
   }
 
