@@ -80,7 +80,6 @@ Only tested:
 - That `--left`, `-l` and the other spellings fill in the right options, and that the list is
   `repairs.txt` by default.
 - That names match whatever their case and the spaces around them.
-- That the list refuses unprintable characters beyond ASCII's first 32, which are proved.
 - The error messages: that they give the right reason, and never suggest a correction.
 - What `list` and the help print.
 - How often a dropped or an extra character gets through. `test/dropped_and_extra.stet` counts every

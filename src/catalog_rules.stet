@@ -26,7 +26,10 @@ pub spec fn Entry.is_allowed(self) -> Bool {
   @number >= 1 and is_legible(@name) and is_legible(@description) and not @name.has(',')
 }
 
-pub spec fn is_legible(text: Str) -> Bool { text.size > 0 and is_printable(text) }
+// This mustn't call `is_printable`, or a slip there would change the rule too.
+pub spec fn is_legible(text: Str) -> Bool {
+  text.size > 0 and text.chars.all(c => not c.is_unsafe_to_print())
+}
 
 pub spec fn Catalog.has_just(self, lines: [Str]) -> Bool {
   has_each_line = every line in lines {
