@@ -51,8 +51,8 @@ gets through. So count a code's characters when you copy it, and its 2s above al
 
 ## What's proved, and what's tested
 Proved, for lists, orders and codes of any length:
-- The code that `encode` prints holds just the repairs that were named: those after `--left` and
-  `--both` for the left shoe, and those after `--right` and `--both` for the right.
+- The code that `encode` prints is in capitals, and holds just the repairs that were named: those
+  after `--left` and `--both` for the left shoe, and after `--right` and `--both` for the right.
 - With the same list, `decode` accepts that code. It prints each shoe's repairs under that shoe's
   heading, each once and on a line of its own, by ascending number.
 - A code with one wrong character, or with two different neighboring characters swapped, is

@@ -22,6 +22,8 @@ pub fn code_for(shop: Catalog, left: [Text], right: [Text]) -> Text {
     }
   }
 
+  claim if succeeds { ticket.is_in_capitals(result) }
+
   // An order is refused only if it's empty, or a name is unknown or repeated for one shoe.
   claim succeeds
     == (left.size + right.size > 0 and are_clear(shop, left) and are_clear(shop, right))

@@ -65,7 +65,7 @@ spec fn mentions(shop: Catalog, arguments: [Text], repair: RepairNumber) -> Bool
 spec fn is_code_for(shop: Catalog, typed: Encode, output: Str) -> Bool {
   code = output.strip_suffix("\n") else return false
   order = ticket.decode(code) catch _ { return false }
-  every repair: RepairNumber {
+  ticket.is_in_capitals(code) and every repair: RepairNumber {
     on_both = mentions(shop, typed.both, repair)
     order.asks_for(repair, :left) == (on_both or mentions(shop, typed.left, repair))
       and order.asks_for(repair, :right) == (on_both or mentions(shop, typed.right, repair))

@@ -8,7 +8,7 @@ import ./packing
 pub type Rejection = unknown_character(position: Int) | too_short | failed_check | not_an_order
 
 pub fn encode(order: Order) -> Text {
-  claim spells(result, symbols_for(order))
+  claim spells(result, symbols_for(order)) and is_in_capitals(result)
   claim never panics
 
   body = packing.pack(order)
@@ -114,6 +114,11 @@ pub spec fn spells(code: [u8], symbols: [Symbol]) -> Bool {
     and every i in 0..code.size { code[i].upper_ascii() == character_of(symbols[i]) }
 }
 
+// `spells` allows either case, but a code is written in capitals.
+pub spec fn is_in_capitals(code: [u8]) -> Bool {
+  every character in code { character is not 'a'..='z' }
+}
+
 proof fn symbols_match_where_characters_do(a: [u8], of_a: [Symbol], b: [u8], of_b: [Symbol]) {
   require spells(a, of_a), spells(b, of_b)
   claim every i in 0..a.size {
@@ -124,7 +129,7 @@ proof fn symbols_match_where_characters_do(a: [u8], of_a: [Symbol], b: [u8], of_
 }
 
 fn write_symbols(symbols: [Symbol]) -> Text {
-  claim spells(result, symbols)
+  claim spells(result, symbols) and is_in_capitals(result)
 
   var code = ""
   for symbol in symbols { code.push(character_of(symbol)) }
