@@ -29,8 +29,14 @@ spec fn wanted_help() -> Bool {
 
 spec fn had_bad_command_line() -> Bool { cli.read<Options> failed _ and not wanted_help() }
 
+// The list that the command line asked for is unreadable or breaks a rule.
 spec fn had_bad_list() -> Bool {
-  io.read_text failed _ or any io.read_text returned text { catalog.parse(text) fails }
+  any cli.read<Options> returned options {
+    is_unreadable = any io.read_text(path) failed _ { is_list_for(options, path) }
+    is_unreadable or any io.read_text(path) returned text {
+      is_list_for(options, path) and catalog.parse(text) fails
+    }
+  }
 }
 
 spec fn is_list_for(options: Options, path: Path) -> Bool {
