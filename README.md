@@ -68,8 +68,8 @@ Proved, for lists, orders and codes of any length:
 - An order is refused exactly when it's empty, or a name isn't listed or is repeated for one shoe. A
   valid code is rejected exactly when one of its repairs isn't listed.
 - Unless help was asked for, nothing but the answer goes to standard output, so a rejected code
-  shows no repairs. The exit code is 0 only if the answer or the help was written, and is otherwise
-  as described above.
+  prints nothing there. The exit code is 0 only if the answer or the help was written, and is
+  otherwise as described above.
 - The program doesn't crash, unless it runs out of memory.
 
 The proofs start from the options as Stet's library has parsed them, and from the file's text as the
@@ -80,8 +80,9 @@ Only tested:
 - That `--left`, `-l` and the other spellings fill in the right options, and that the list is
   `repairs.txt` by default.
 - That names match whatever their case and the spaces around them.
-- The error messages: that they give the right reason, and never suggest a correction.
+- The error messages: that they give the right reason, and never suggest what a code meant.
 - What `list` and the help print.
+- That the time to encode an order grows only as fast as the order does.
 - How often a dropped or an extra character gets through. `test/dropped_and_extra.stet` counts every
   case behind the figures above. Nothing is proved about a dropped check character, or a character
   that's added after the first of them.

@@ -20,7 +20,7 @@ pub type Catalog {
   // Every repair can be found by its name.
   claim every number, repair in @repairs { @by_name.get(unicode.name_key(repair.name)) == number }
 
-  // The same goes for descriptions, so no two repairs read alike in the workshop.
+  // The same goes for descriptions, so no two repairs share one, even in another case.
   claim every key, number in @by_description {
     @repairs.get(number) is some(repair) and unicode.name_key(repair.description) == key
   }

@@ -61,6 +61,11 @@ test "a description can't start a line of its own in the workshop" {
   expect parse("1 heel: new heel{line_break}Right shoe") fails :bad_line(1, :unprintable)
 }
 
+test "a mark that changes the direction of text is refused" {
+  mark = each("\u{200F}", "\u{202E}", "\u{2066}")
+  expect parse("1 heel: new {mark}heel") fails :bad_line(1, :unprintable)
+}
+
 test "a name can't have a control character either" {
   expect parse("1 half\tsole: new half sole") fails :bad_line(1, :unprintable)
 }

@@ -132,6 +132,18 @@ test "a bad code shows no repairs" with scenarios {
   })
 }
 
+test "a wrong character that makes a code look like an option shows no repairs" with scenarios {
+  in_shop(() => {
+    // These are "hhn" and "rf7f", with a dash for the first character.
+    expect run_command("decode -hn") == rejected("character 1 is never used in a code")
+    expect run_command("decode -f7f") == failed(
+      2,
+      "an argument that starts with -f could be that option or an operand. "
+        + "Put a space before the option's value, or -- before the operand (see --help)",
+    )
+  })
+}
+
 // No claim covers the messages, where a guess at the code could get out.
 test "no wrong character gets a hint of the right one" with scenarios {
   code = "2334N"
