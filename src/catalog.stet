@@ -1,8 +1,9 @@
-// The shop's list of repairs, in which each line is like `1 heel: new heel`.
-part catalog_rules, catalog_proofs
+// The shop's list, in which each line is a repair, like `2 sole: new sole`, or a choice for one,
+// like `choice 15 sole, material: leather`.
+part catalog_choices, catalog_rules, catalog_proofs
 
 import unicode
-import ./order { RepairNumber }
+import ./order { ChoiceNumber, RepairNumber }
 
 // The clerk types the name, and the workshop reads the description.
 pub data Repair { name: Text, description: Text }
@@ -11,6 +12,8 @@ pub type Catalog {
   repairs: Map<RepairNumber, Repair> = Map(),
   by_name: Map<Text, RepairNumber> = Map(),
   by_description: Map<Text, RepairNumber> = Map(),
+  pub readonly choices: Map<ChoiceNumber, Choice> = Map(),
+  by_choice_name: Map<(RepairNumber, Text), ChoiceNumber> = Map(),
 }
   // A name leads to the repair of that name.
   claim every key, number in @by_name {
@@ -31,25 +34,48 @@ pub type Catalog {
 
   // A description can't start a line of its own, such as a false heading.
   claim every _, repair in @repairs { is_one_line(repair.description) }
+  claim every _, choice in @choices { is_one_line(choice.question) and is_one_line(choice.name) }
+
+  // A choice is for a listed repair, and no number stands for both a repair and a choice.
+  claim every number, choice in @choices {
+    @repairs.has(choice.repair) and not @repairs.has(number)
+  }
+
+  // A repair and a name lead to that repair's choice of that name, and every choice can be found
+  // so.
+  claim every key, number in @by_choice_name {
+    @choices.get(number) is some(choice) and (choice.repair, unicode.name_key(choice.name)) == key
+  }
+
+  claim every number, choice in @choices {
+    @by_choice_name.get((choice.repair, unicode.name_key(choice.name))) == number
+  }
 
 pub spec fn is_one_line(text: [u8]) -> Bool {
   every byte in text { byte >= ' ' }
 }
 
-pub table LineProblem  | message: Str {
-  malformed            | "expected a number, a name, a colon and a description, as in \"1 heel: new heel\""
-  bad_number           | "a repair's number has to be a whole number from 1 to 9223372036854775807"
-  comma_in_name        | "a name can't have a comma, since commas separate the repairs in an order"
-  unprintable          | "a name or a description can't have a control character"
-  repeated_number      | "an earlier repair has the same number"
-  repeated_name        | "an earlier repair has the same name"
-  repeated_description | "an earlier repair has the same description"
+pub table LineProblem    | message: Str {
+  malformed              | "expected a number, a name, a colon and a description, as in \"1 heel: new heel\""
+  bad_number             | "a repair's number has to be a whole number from 1 to 9223372036854775807"
+  comma_in_name          | "a name can't have a comma, since commas separate the repairs in an order"
+  unprintable            | "a name or a description can't have a control character"
+  repeated_number        | "an earlier repair has the same number"
+  repeated_name          | "an earlier repair has the same name"
+  repeated_description   | "an earlier repair has the same description"
+  malformed_choice       | "expected a choice, as in \"choice 15 sole, material: leather\""
+  bad_choice_number      | "a choice's number has to be a whole number from 1 to 9223372036854775807"
+  separator_in_choice    | "a question or a choice's name can't have a comma or a colon"
+  unprintable_choice     | "a question or a choice's name can't have a control character"
+  no_such_repair         | "no repair above this choice has that name"
+  repeated_choice_number | "an earlier choice has the same number"
+  repeated_choice_name   | "an earlier choice for that repair has the same name"
 }
 
 pub type InvalidList = bad_line(line_number: Int, problem: LineProblem) | no_repairs
 
 pub fn parse(text: Str) -> Catalog {
-  // Each line's repair is there, under that line's number, and there are no others.
+  // Each line's repair or choice is there, under that line's number, and there are no others.
   claim if succeeds { result.has_just(lines_of(text)) }
 
   // A list is accepted if it keeps the rules, and otherwise its first bad line is named.
@@ -75,9 +101,13 @@ pub fn parse(text: Str) -> Catalog {
     }
 
     {
-      (number, repair) = parse_line(line)
-      proof room_means_no_clash(catalog, lines, index, number, repair)
-      catalog.add(number, repair)
+      if after_choice_word(line) is some(rest) {
+        catalog.add_choice(parse_choice(rest))
+      } else {
+        (number, repair) = parse_repair(line)
+        proof room_means_no_clash(catalog, lines, index, number, repair)
+        catalog.add(number, repair)
+      }
     } catch problem {
       prove not is_sound(lines, index)
       fail InvalidList.bad_line(index + 1, problem)
@@ -90,20 +120,27 @@ pub fn parse(text: Str) -> Catalog {
 
 const blanks = ascii_set(" \t")
 
-fn parse_line(line: Str) -> (RepairNumber, Repair) {
+// Splits `NUMBER NAME: DESCRIPTION` into its three parts. Only the number can be empty.
+fn split_line(line: Str) -> (Str, Str, Str)? {
+  (head, some(tail)) = line.cut(':') else return none
+  number_end = try head.find_in(blanks)
+  name = unicode.trim(head[number_end..])
+  description = unicode.trim(tail)
+  if name.is_empty() or description.is_empty() { return none }
+
+  (head[..number_end], name, description)
+}
+
+fn parse_number(digits: Str) -> RepairNumber? { RepairNumber.of(try digits.parse_digits(10)) }
+
+fn parse_repair(line: Str) -> (RepairNumber, Repair) {
   claim succeeds == (entry_in(line) is some(entry) and entry.is_allowed())
   claim if succeeds {
     entry_in(line) is some(entry) and entry.matches(result.0, result.1)
   }
 
-  (head, some(tail)) = line.cut(':') else fail LineProblem.malformed
-  number_end = head.find_in(blanks) else fail LineProblem.malformed
-  name = unicode.trim(head[number_end..])
-  description = unicode.trim(tail)
-  if name.is_empty() or description.is_empty() { fail LineProblem.malformed }
-
-  value = head[..number_end].parse_digits(10) else fail LineProblem.bad_number
-  number = RepairNumber.of(value) else fail LineProblem.bad_number
+  (digits, name, description) = split_line(line) else fail LineProblem.malformed
+  number = parse_number(digits) else fail LineProblem.bad_number
   if name.has(',') { fail LineProblem.comma_in_name }
   if not is_printable(name) or not is_printable(description) { fail LineProblem.unprintable }
 
@@ -132,9 +169,12 @@ fn Catalog.add(edit self, number: RepairNumber, take repair: Repair) {
     }
   }
 
+  claim identical(@choices, old @choices)
+
   name = unicode.name_key(repair.name)
   description = unicode.name_key(repair.description)
   if @repairs.has(number) { fail LineProblem.repeated_number }
+  if @choices.has(number) { fail LineProblem.repeated_choice_number }
   if @by_name.has(name) { fail LineProblem.repeated_name }
   if @by_description.has(description) { fail LineProblem.repeated_description }
 
@@ -177,9 +217,19 @@ pub proof fn a_found_repair_is_listed(text: Str, number: RepairNumber) {
   }
 }
 
-// Shows every repair, in the file's order.
+// Shows every repair with its choices under it, in the file's order.
 pub fn Catalog.listing(self) -> Text {
+  var choice_rows = Map<RepairNumber, List<List<Text>>>()
+  for number, choice in @choices {
+    edit under_repair = choice_rows.get_or_insert(choice.repair, [])
+    under_repair.push(["{number}", "  {choice.question}:", choice.name])
+  }
+
   var rows = List<List<Text>>()
-  for number, repair in @repairs { rows.push(["{number}", repair.name, repair.description]) }
+  for number, repair in @repairs {
+    rows.push(["{number}", repair.name, repair.description])
+    if choice_rows.swap_remove(number) is some(under_repair) { rows.append(under_repair) }
+  }
+
   unicode.format_table(rows, [:right])
 }

@@ -69,3 +69,71 @@ test "a mark that changes the direction of text is refused" {
 test "a name can't have a control character either" {
   expect parse("1 half\tsole: new half sole") fails :bad_line(1, :unprintable)
 }
+
+test "a choice is found by its repair and its name" {
+  catalog = parse(
+    "2 sole: new sole\n14 dye: dye the leather\nchoice 17 sole, color: black\n"
+      + " choice\t013\tDYE ,\tTop color :\tBlack \r\nchoice 20 dye,sole:dye\n"
+  )
+
+  expect catalog.choice_number(2, " BLACK ") == 17
+  expect catalog.choice_number(14, "black") == 13
+  expect catalog.choices.get(13) == Choice { repair: 14, question: "Top color", name: "Black" }
+  expect catalog.choice_number(2, each("dye", "color", "17", "")) is none
+
+  // A choice may share a repair's name, but it isn't a repair.
+  expect catalog.choice_number(14, "dye") == 20 and catalog.number_of("dye") == 14
+  expect catalog.number_of("black") is none and catalog.repair(17) is none
+}
+
+test "a repair may be called choice" {
+  expect parse("1 choice: your pick\nchoice 2 choice, choice: choice").choice_number(1, "choice")
+    == 2
+}
+
+test "a bad choice is refused, with its line number" {
+  (line, problem) = each(
+    ("choice 16 sole: rubber", LineProblem.malformed_choice),
+    ("choice 16 sole, material", LineProblem.malformed_choice),
+    ("choice 16 sole, : rubber", LineProblem.malformed_choice),
+    ("choice 16 sole, material: ", LineProblem.malformed_choice),
+    ("choice 16 sole: material, rubber", LineProblem.malformed_choice),
+    ("Choice 16 sole, material: rubber", LineProblem.bad_number),
+    ("choice16 sole, material: rubber", LineProblem.bad_number),
+    ("choice sole, material: rubber", LineProblem.malformed_choice),
+    ("choice 0 sole, material: rubber", LineProblem.bad_choice_number),
+    ("choice 9223372036854775808 sole, material: rubber", LineProblem.bad_choice_number),
+    ("choice 16 sole, material, top: rubber", LineProblem.separator_in_choice),
+    ("choice 16 sole, material: rubber, soft", LineProblem.separator_in_choice),
+    ("choice 16 sole, material: rubber: soft", LineProblem.separator_in_choice),
+    ("choice 16 sole, top\tmaterial: rubber", LineProblem.unprintable_choice),
+    ("choice 16 sole, material: rubber\u{2028}color", LineProblem.unprintable_choice),
+    ("choice 16 , material: rubber", LineProblem.no_such_repair),
+    ("choice 16 leather, color: black", LineProblem.no_such_repair),
+    ("choice 16 heel, material: rubber", LineProblem.no_such_repair),
+    ("choice 2 sole, material: rubber", LineProblem.repeated_number),
+    ("choice 015 sole, material: rubber", LineProblem.repeated_choice_number),
+    ("15 dye: dye the leather", LineProblem.repeated_choice_number),
+    ("choice 16 sole, material: leather", LineProblem.repeated_choice_name),
+    ("choice 16 SOLE, lining: Leather", LineProblem.repeated_choice_name),
+  )
+
+  list = "2 sole: new sole\nchoice 15 sole, material: leather\n{line}\n1 heel: new heel\n"
+  expect parse(list) fails :bad_line(3, problem)
+}
+
+test "each choice is listed under its repair" {
+  catalog = parse(
+    "2 sole: new sole\n1 heel: new heel\nchoice 16 sole, material: rubber\n"
+      + "3 dye: dye it\nchoice 4 dye, color: red\nchoice 15 SOLE, Color: black\n"
+  )
+
+  expect catalog.listing().lines() == [
+    " 2  sole         new sole",
+    "16    material:  rubber",
+    "15    Color:     black",
+    " 1  heel         new heel",
+    " 3  dye          dye it",
+    " 4    color:     red",
+  ]
+}

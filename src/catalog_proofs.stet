@@ -3,6 +3,7 @@ part of catalog
 
 spec fn Catalog.has_room_for(self, number: RepairNumber, repair: Repair) -> Bool {
   not @repairs.has(number)
+    and not @choices.has(number)
     and not @by_name.has(unicode.name_key(repair.name))
     and not @by_description.has(unicode.name_key(repair.description))
 }

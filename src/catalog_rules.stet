@@ -2,6 +2,7 @@
 part of catalog
 
 pub spec data Entry { number: Int, name: Text, description: Text }
+pub spec data ChoiceEntry { number: Int, repair: Text, question: Text, name: Text }
 
 pub spec fn lines_of(text: Str) -> [Str] { text.trim_prefix("\u{FEFF}").lines() }
 
@@ -18,6 +19,21 @@ pub spec fn entry_in(line: Str) -> Entry? {
   }
 }
 
+// Reads `choice NUMBER REPAIR, QUESTION: NAME`. This is none for any other line.
+pub spec fn choice_in(line: Str) -> ChoiceEntry? {
+  opaque
+
+  if not line.starts_with("choice ") and not line.starts_with("choice\t") { return none }
+  entry = try entry_in(unicode.trim(line[6..]))
+  comma = try entry.name.find(',')
+  ChoiceEntry {
+    number: entry.number,
+    repair: unicode.trim(entry.name[..comma]),
+    question: unicode.trim(entry.name[comma + 1..]),
+    name: entry.description,
+  }
+}
+
 pub spec fn Entry.matches(self, number: RepairNumber, repair: Repair) -> Bool {
   @number == number and @name == repair.name and @description == repair.description
 }
@@ -26,12 +42,31 @@ pub spec fn Entry.is_allowed(self) -> Bool {
   @number >= 1 and is_legible(@name) and is_legible(@description) and not @name.has(',')
 }
 
+pub spec fn ChoiceEntry.matches(self, shop: Catalog, number: Int, choice: Choice) -> Bool {
+  @number == number
+    and shop.is_called(choice.repair, @repair)
+    and @question == choice.question
+    and @name == choice.name
+}
+
+pub spec fn ChoiceEntry.is_allowed(self) -> Bool {
+  @number >= 1 and is_name(@question) and is_name(@name)
+}
+
+pub spec fn is_name(text: Str) -> Bool {
+  is_legible(text) and not text.has(',') and not text.has(':')
+}
+
 // This mustn't call `is_printable`, or a slip there would change the rule too.
 pub spec fn is_legible(text: Str) -> Bool {
   text.size > 0 and text.chars.all(c => not c.is_unsafe_to_print())
 }
 
 pub spec fn Catalog.has_just(self, lines: [Str]) -> Bool {
+  @has_just_repairs(lines) and @has_just_choices(lines)
+}
+
+pub spec fn Catalog.has_just_repairs(self, lines: [Str]) -> Bool {
   has_each_line = every line in lines {
     if entry_in(unicode.trim(line)) is some(entry) {
       @repairs.get(entry.number) is some(repair) and entry.matches(entry.number, repair)
@@ -41,6 +76,20 @@ pub spec fn Catalog.has_just(self, lines: [Str]) -> Bool {
   has_each_line and every number, repair in @repairs {
     any line in lines {
       entry_in(unicode.trim(line)) is some(entry) and entry.matches(number, repair)
+    }
+  }
+}
+
+pub spec fn Catalog.has_just_choices(self, lines: [Str]) -> Bool {
+  has_each_line = every line in lines {
+    if choice_in(unicode.trim(line)) is some(entry) {
+      @choices.get(entry.number) is some(choice) and entry.matches(self, entry.number, choice)
+    }
+  }
+
+  has_each_line and every number, choice in @choices {
+    any line in lines {
+      choice_in(unicode.trim(line)) is some(entry) and entry.matches(self, number, choice)
     }
   }
 }
@@ -62,9 +111,27 @@ pub spec fn is_sound(lines: [Str], at: Int) -> Bool {
   require 0 <= at < lines.size
 
   if is_skipped(lines[at]) { return true }
-  entry = entry_in(unicode.trim(lines[at])) else return false
-  entry.is_allowed() and not any earlier in lines[..at] {
-    entry_in(unicode.trim(earlier)) is some(other) and entry.clashes_with(other)
+  line = unicode.trim(lines[at])
+  if choice_in(line) is some(entry) { return entry.is_allowed() and entry.may_follow(lines[..at]) }
+  entry_in(line) is some(entry) and entry.is_allowed() and entry.may_follow(lines[..at])
+}
+
+pub spec fn Entry.may_follow(self, lines: [Str]) -> Bool {
+  not any line in lines {
+    (entry_in(unicode.trim(line)) is some(other) and @clashes_with(other))
+      or (choice_in(unicode.trim(line)) is some(other) and @number == other.number)
+  }
+}
+
+pub spec fn ChoiceEntry.may_follow(self, lines: [Str]) -> Bool {
+  has_its_repair = any line in lines {
+    entry_in(unicode.trim(line)) is some(other)
+      and unicode.name_key(other.name) == unicode.name_key(@repair)
+  }
+
+  has_its_repair and not any line in lines {
+    (entry_in(unicode.trim(line)) is some(other) and @number == other.number)
+      or (choice_in(unicode.trim(line)) is some(other) and @clashes_with(other))
   }
 }
 
@@ -76,4 +143,10 @@ pub spec fn Entry.clashes_with(self, other: Entry) -> Bool {
   @number == other.number
     or unicode.name_key(@name) == unicode.name_key(other.name)
     or unicode.name_key(@description) == unicode.name_key(other.description)
+}
+
+pub spec fn ChoiceEntry.clashes_with(self, other: ChoiceEntry) -> Bool {
+  is_same_repair = unicode.name_key(@repair) == unicode.name_key(other.repair)
+  @number == other.number
+    or (is_same_repair and unicode.name_key(@name) == unicode.name_key(other.name))
 }

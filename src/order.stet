@@ -1,6 +1,11 @@
 // What's to be done to a pair of shoes, with each repair known only by its number.
 
 pub type RepairNumber = Int where it >= 1
+
+// A code holds a choice just as if it were a repair, and only the shop's list tells them apart. So
+// an Order's repairs include its choices.
+pub type ChoiceNumber = RepairNumber
+
 pub type Shoe = left | right
 
 // The position of each case is its value in a code (FORMAT.md, "Body").

@@ -1,0 +1,54 @@
+// The questions that a repair asks of the customer, and the choices that answer them.
+part of catalog
+
+// The question and the name are spelled as on the choice's own line.
+pub data Choice { repair: RepairNumber, question: Text, name: Text }
+
+// A choice's line, before its repair has been looked up.
+data ChoiceLine { number: ChoiceNumber, repair: Text, question: Text, name: Text }
+
+// Returns the rest of a line whose first word is `choice`.
+fn after_choice_word(line: Str) -> Str? {
+  rest = try line.strip_prefix("choice")
+  if blanks.has(try rest.get(0)) { unicode.trim(rest) } else { none }
+}
+
+// Reads `NUMBER REPAIR, QUESTION: NAME`.
+fn parse_choice(text: Str) -> ChoiceLine {
+  (digits, subject, name) = split_line(text) else fail LineProblem.malformed_choice
+  (repair, some(untrimmed)) = subject.cut(',') else fail LineProblem.malformed_choice
+  question = unicode.trim(untrimmed)
+  if question.is_empty() { fail LineProblem.malformed_choice }
+
+  number = parse_number(digits) else fail LineProblem.bad_choice_number
+  if question.has(',') or name.has(',') or name.has(':') { fail LineProblem.separator_in_choice }
+  if not is_printable(question) or not is_printable(name) { fail LineProblem.unprintable_choice }
+
+  ChoiceLine { number, repair: unicode.trim(repair), question, name }
+}
+
+fn Catalog.add_choice(edit self, take line: ChoiceLine) {
+  proved require is_one_line(line.question) and is_one_line(line.name)
+
+  repair = @number_of(line.repair) else fail LineProblem.no_such_repair
+  name = (repair, unicode.name_key(line.name))
+  if @repairs.has(line.number) { fail LineProblem.repeated_number }
+  if @choices.has(line.number) { fail LineProblem.repeated_choice_number }
+  if @by_choice_name.has(name) { fail LineProblem.repeated_choice_name }
+
+  @by_choice_name[name] = line.number
+  @choices[line.number] = Choice { repair, question: line.question, name: line.name }
+}
+
+// Ignores case, and spaces around the name.
+pub fn Catalog.choice_number(self, repair: RepairNumber, name: Str) -> ChoiceNumber? {
+  // A name is found exactly when one of that repair's choices has it, and it leads to that choice.
+  claim every number: ChoiceNumber {
+    (result == number)
+      == (@choices.get(number) is some(choice)
+        and choice.repair == repair
+        and unicode.name_key(choice.name) == unicode.name_key(name))
+  }
+
+  @by_choice_name.get((repair, unicode.name_key(name)))
+}
