@@ -14,6 +14,9 @@ pub type Catalog {
   by_description: Map<Text, RepairNumber> = Map(),
   pub readonly choices: Map<ChoiceNumber, Choice> = Map(),
   by_choice_name: Map<(RepairNumber, Text), ChoiceNumber> = Map(),
+
+  // Each repair's questions, and the lowest choice number of each.
+  questions: Map<RepairNumber, Map<Text, ChoiceNumber>> = Map(),
 }
   // A name leads to the repair of that name.
   claim every key, number in @by_name {
@@ -49,6 +52,19 @@ pub type Catalog {
 
   claim every number, choice in @choices {
     @by_choice_name.get((choice.repair, unicode.name_key(choice.name))) == number
+  }
+
+  // A question leads to one of its own choices, and it has no lower one.
+  claim every repair, questions in @questions {
+    every key, number in questions {
+      @choices.get(number) is some(choice) and choice.question_key() == (repair, key)
+    }
+  }
+
+  claim every number, choice in @choices {
+    @questions.get(choice.repair) is some(questions)
+      and questions.get(unicode.name_key(choice.question)) is some(lowest)
+      and lowest <= number
   }
 
 pub spec fn is_one_line(text: [u8]) -> Bool {

@@ -137,3 +137,15 @@ test "each choice is listed under its repair" {
     " 4    color:     red",
   ]
 }
+
+test "a repair's questions are in the order of their lowest choices, whatever the file's order" {
+  catalog = parse(
+    "2 sole: new sole\n3 dye: dye it\n4 heel: new heel\nchoice 30 sole, Color: natural\n"
+      + "choice 20 sole, material: rubber\nchoice 1 sole, COLOR: black\nchoice 5 dye, color: red\n"
+      + "choice 25 sole, material: leather\nchoice 19 sole, tread: ribbed\n"
+  )
+
+  expect catalog.questions_of(2) == [1, 19, 20]
+  expect catalog.questions_of(3) == [5]
+  expect catalog.questions_of(4) == []
+}

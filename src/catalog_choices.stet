@@ -4,6 +4,15 @@ part of catalog
 // The question and the name are spelled as on the choice's own line.
 pub data Choice { repair: RepairNumber, question: Text, name: Text }
 
+// Two choices answer the same question if they have the same key.
+pub type QuestionKey = (RepairNumber, Text)
+
+pub fn Choice.question_key(self) -> QuestionKey {
+  claim result == (@repair, unicode.name_key(@question))
+
+  (@repair, unicode.name_key(@question))
+}
+
 // A choice's line, before its repair has been looked up.
 data ChoiceLine { number: ChoiceNumber, repair: Text, question: Text, name: Text }
 
@@ -36,6 +45,9 @@ fn Catalog.add_choice(edit self, take line: ChoiceLine) {
   if @choices.has(line.number) { fail LineProblem.repeated_choice_number }
   if @by_choice_name.has(name) { fail LineProblem.repeated_choice_name }
 
+  edit questions = @questions.get_or_insert(repair, Map())
+  edit lowest = questions.get_or_insert(unicode.name_key(line.question), line.number)
+  lowest = min(lowest, line.number)
   @by_choice_name[name] = line.number
   @choices[line.number] = Choice { repair, question: line.question, name: line.name }
 }
@@ -51,4 +63,38 @@ pub fn Catalog.choice_number(self, repair: RepairNumber, name: Str) -> ChoiceNum
   }
 
   @by_choice_name.get((repair, unicode.name_key(name)))
+}
+
+// Returns a repair's questions in order, each as its choice with the lowest number.
+pub fn Catalog.questions_of(self, repair: RepairNumber) -> List<ChoiceNumber> {
+  claim @are_questions_of(repair, result)
+
+  questions = @questions.get(repair) else return []
+  questions.values().sorted()
+}
+
+// Each of the repair's questions is there once, as its lowest choice, and they're in that order.
+pub spec fn Catalog.are_questions_of(self, repair: RepairNumber, firsts: [ChoiceNumber]) -> Bool {
+  are_its_own = every first in firsts {
+    @choices.get(first) is some(choice) and choice.repair == repair
+  }
+
+  has_each = every number, choice in @choices {
+    if choice.repair == repair {
+      any first in firsts { @is_same_question(first, number) and first <= number }
+    }
+  }
+
+  are_its_own and has_each and every i, first in firsts {
+    every j in 0..i {
+      firsts[j] < first and not @is_same_question(firsts[j], first)
+    }
+  }
+}
+
+pub spec fn Catalog.is_same_question(self, a: ChoiceNumber, b: ChoiceNumber) -> Bool {
+  @choices.get(a) is some(one)
+    and @choices.get(b) is some(other)
+    and one.repair == other.repair
+    and unicode.name_key(one.question) == unicode.name_key(other.question)
 }

@@ -276,3 +276,59 @@ test "the examples in README.md hold for the sample list" with scenarios {
       == printed("Left shoe:\n  - reglue the sole\nRight shoe: no repairs\n")
   })
 }
+
+// The choices are out of order, one is numbered below its repair, and "color" has two spellings.
+const list_with_choices = """
+  1 heel: new heel
+  2 sole: new sole
+  3 stitching: stitching
+  14 dye: dye the leather
+  choice 18 sole, Color: natural
+  choice 17 sole, color: black
+  choice 15 sole, material: leather
+  choice 16 SOLE, material: rubber
+  choice 13 dye, color: black
+  choice 20 dye, color: dark brown
+  """
+
+fn in_shop_with_choices(scene: fn()) {
+  scenarios.run(main, autostart: false, files: [("repairs.txt", list_with_choices)], scene)
+}
+
+test "each choice is shown under its repair, on its shoe" with scenarios {
+  in_shop_with_choices(() => {
+    expect run_command("decode 24RK47754T") == printed(
+      "Left shoe:\n  - new heel\n  - new sole\n      material: rubber\n      color: natural\n"
+        + "  - dye the leather\n      color: dark brown\n"
+        + "Right shoe:\n  - new sole\n      material: rubber\n      color: natural\n"
+        + "  - dye the leather\n      color: black\n"
+    )
+  })
+}
+
+test "a ticket from before the shop added choices still reads" with scenarios {
+  in_shop_with_choices(() => {
+    expect run_command("decode 2334N") == printed(
+      "Left shoe:\n  - new heel\n"
+        + "Right shoe:\n  - new sole\n      material (not given)\n      color (not given)\n"
+        + "  - stitching\n"
+    )
+  })
+}
+
+test "a code with a stray choice or two answers is rejected, and nothing in it is named"
+    with scenarios {
+  stray = rejected("it has a choice without its repair")
+  twice = rejected("it has two answers to one question")
+  in_shop_with_choices(() => {
+    expect run_command("decode 3T2NKX") == stray
+    expect run_command("decode {model_code([15], [])}") == stray
+    expect run_command("decode {model_code([2], [15])}") == stray
+    expect run_command("decode {model_code([2, 15], [15])}") == stray
+    expect run_command("decode {model_code([2, 13], [14])}") == stray
+    expect run_command("decode {model_code([2, 15, 16], [])}") == twice
+    expect run_command("decode {model_code([2, 17], [2, 17, 18])}") == twice
+    expect run_command("decode {model_code([2, 19], [])}")
+      == rejected("repair 19 isn't in the list")
+  })
+}

@@ -88,29 +88,18 @@ spec fn is_clear(shop: Catalog, typed: Encode) -> Bool {
     and counter.are_clear(shop, right + both)
 }
 
-// The code is valid, and its repairs are all in the list.
+// The code is valid, and what it holds for each shoe makes sense by the list.
 spec fn is_readable(shop: Catalog, code: Str) -> Bool {
   order = ticket.decode(code) catch _ { return false }
-  every job in order.jobs { shop.repair(job.repair) is not none }
+  workshop.is_coherent(shop, order.repairs_on(:left))
+    and workshop.is_coherent(shop, order.repairs_on(:right))
 }
 
 // The output is the left shoe's lines and then the right's, each ending in a line break.
 spec fn shows(shop: Catalog, order: Order, output: [u8]) -> Bool {
-  lines = output.parts('\n')
-  left = order.repairs_on(:left)
-  right = order.repairs_on(:right)
-  lines.size == left.size + right.size + 3
-    and is_section(shop, "Left shoe:", left, lines[..left.size + 1])
-    and is_section(shop, "Right shoe:", right, lines[left.size + 1..lines.size - 1])
-    and lines[lines.size - 1].is_empty()
-}
-
-spec fn is_section(shop: Catalog, heading: [u8], repairs: [RepairNumber], lines: [[u8]]) -> Bool {
-  lines.size == repairs.size + 1
-    and lines[0] == (if repairs.is_empty() { heading + " no repairs" } else { heading })
-    and every i, number in repairs {
-      shop.repair(number) is some(repair) and lines[i + 1] == "  - " + repair.description.bytes
-    }
+  any work: workshop.Work {
+    work.is_for(shop, order) and output.parts('\n') == work.lines() + [""]
+  }
 }
 
 // Rule 1, from the counter to the workshop: the code that's printed for an order is accepted, and

@@ -1,14 +1,24 @@
-// The workshop's side: from a ticket code to the repairs in plain words.
-import ./catalog { Catalog, is_one_line }
-import ./order { RepairNumber }
+// The workshop's side: from a ticket code to the repairs and choices in plain words.
+part workshop_rules
+
+import ./catalog { Catalog, QuestionKey, is_one_line }
+import ./order { ChoiceNumber, Order, RepairNumber }
 import ./ticket
 
-// The descriptions of the repairs that each shoe needs.
-pub data Work { left: List<Text>, right: List<Text> }
+// The repairs that each shoe needs.
+pub data Work { left: List<Task>, right: List<Task> }
 
-pub type CodeProblem = invalid(ticket.Rejection) | unlisted_repair(RepairNumber)
+// A repair has an answer for each of its questions, even if no choice was made.
+pub data Task { description: Text, answers: List<Answer> }
+pub data Answer { question: Text, choice: Text? }
 
-// No message says what the code may have been meant to be.
+pub type CodeProblem =
+  | invalid(ticket.Rejection)
+  | unlisted_repair(RepairNumber)
+  | choice_without_repair
+  | two_answers
+
+// No message says what the code may have been meant to be, or names a repair or a choice in it.
 pub fn CodeProblem.message(self) -> Text {
   match self {
     :invalid(:unknown_character(position)) => "character {position} is never used in a code"
@@ -16,84 +26,118 @@ pub fn CodeProblem.message(self) -> Text {
     :invalid(:failed_check) => "its check characters don't match the rest"
     :invalid(:not_an_order) => "it doesn't stand for any order"
     :unlisted_repair(number) => "repair {number} isn't in the list"
+    :choice_without_repair => "it has a choice without its repair"
+    :two_answers => "it has two answers to one question"
   }
 }
 
 pub fn work_for(shop: Catalog, code: Str) -> Work {
-  // Work is shown only for a valid code, and each shoe gets the repairs that the code has for it.
-  claim if succeeds {
-    describes(shop, ticket.decode(code).repairs_on(:left), result.left)
-      and describes(shop, ticket.decode(code).repairs_on(:right), result.right)
-  }
+  // Work is shown only for a valid code, and each shoe gets what the code has for it.
+  claim if succeeds { result.is_for(shop, ticket.decode(code)) }
 
-  // A valid code is never turned away while its repairs are in the list.
+  // A valid code is turned away only if it makes no sense by the list.
   claim if ticket.decode(code) returns order {
-    succeeds == every job in order.jobs { shop.repair(job.repair) is not none }
+    succeeds
+      == (is_coherent(shop, order.repairs_on(:left))
+        and is_coherent(shop, order.repairs_on(:right)))
   }
 
   order = ticket.decode(code) catch rejection { fail CodeProblem.invalid(rejection) }
   Work {
-    left: descriptions_of(shop, order.repairs_on(:left)),
-    right: descriptions_of(shop, order.repairs_on(:right)),
+    left: tasks_for(shop, order.repairs_on(:left)),
+    right: tasks_for(shop, order.repairs_on(:right)),
   }
 }
 
-pub spec fn describes(shop: Catalog, numbers: [RepairNumber], descriptions: [Text]) -> Bool {
-  descriptions.size == numbers.size and every i, number in numbers {
-    shop.repair(number) is some(repair) and repair.description == descriptions[i]
-  }
-}
-
-fn descriptions_of(shop: Catalog, numbers: [RepairNumber]) -> List<Text> {
-  claim succeeds == every number in numbers { shop.repair(number) is not none }
+// The numbers are one shoe's repairs and choices.
+fn tasks_for(shop: Catalog, numbers: [RepairNumber]) -> List<Task> {
+  claim succeeds == is_coherent(shop, numbers)
   claim if succeeds { describes(shop, numbers, result) }
 
-  var descriptions = List<Text>()
+  chosen = choices_among(shop, numbers)
+  var tasks = List<Task>()
   for number in numbers {
-    repair = shop.repair(number) else fail CodeProblem.unlisted_repair(number)
-    descriptions.push(repair.description)
+    repair = shop.repair(number) else continue
+    tasks.push(Task { description: repair.description, answers: answers_for(shop, number, chosen) })
   }
 
-  descriptions
+  tasks
+}
+
+// Returns the choice that was made for each question that has one.
+fn choices_among(shop: Catalog, numbers: [RepairNumber]) -> Map<QuestionKey, ChoiceNumber> {
+  claim succeeds == is_coherent(shop, numbers)
+
+  on_shoe = Set.of(numbers)
+  var chosen = Map<QuestionKey, ChoiceNumber>()
+  for number in numbers {
+    if shop.repair(number) is not none { continue }
+
+    choice = shop.choices.get(number) else fail CodeProblem.unlisted_repair(number)
+    if not on_shoe.has(choice.repair) { fail CodeProblem.choice_without_repair }
+    if chosen.get_or_insert(choice.question_key(), number) != number {
+      fail CodeProblem.two_answers
+    }
+  }
+
+  chosen
+}
+
+fn answers_for(
+  shop: Catalog,
+  repair: RepairNumber,
+  chosen: Map<QuestionKey, ChoiceNumber>,
+) -> List<Answer> {
+  var answers = List<Answer>()
+  for first in shop.questions_of(repair) {
+    asked = shop.choices[first]
+    choice = chosen.get(asked.question_key()).map(number => shop.choices[number].name)
+    answers.push(Answer { question: asked.question, choice })
+  }
+
+  answers
 }
 
 pub fn Work.in_words(self) -> Text {
-  // Each shoe's repairs are under that shoe's heading, and there's nothing else.
-  claim if are_lines(@left) and are_lines(@right) {
-    result.parts('\n') == section("Left shoe:", @left) + section("Right shoe:", @right) + [""]
-  }
+  // Each shoe's repairs are under that shoe's heading, each repair's answers are under that repair,
+  // and there's nothing else.
+  claim if are_lines(@left) and are_lines(@right) { result.parts('\n') == @lines() + [""] }
 
-  proof if are_lines(@left) and are_lines(@right) {
-    lines_read_back(section("Left shoe:", @left) + section("Right shoe:", @right))
-  }
+  proof if are_lines(@left) and are_lines(@right) { lines_read_back(@lines()) }
 
   shoe_in_words("Left", @left) + shoe_in_words("Right", @right)
 }
 
-fn shoe_in_words(side: Str, descriptions: [Text]) -> Text {
-  claim result == ended(section("{side} shoe:", descriptions))
+fn shoe_in_words(side: Str, tasks: [Task]) -> Text {
+  claim result == ended(section("{side} shoe:", tasks))
 
-  if descriptions.is_empty() { return "{side} shoe: no repairs\n" }
+  if tasks.is_empty() { return "{side} shoe: no repairs\n" }
 
   var text = "{side} shoe:\n"
-  for at, description in descriptions {
-    invariant text
-      == "{side} shoe:\n".bytes + ended(descriptions[..at].map(done => "  - " + done.bytes))
+  for at, task in tasks {
+    invariant text == "{side} shoe:\n".bytes + ended(tasks[..at].flat_map(done => done.lines()))
 
-    text.add("  - {description}\n")
+    text.add(task.in_words())
   }
 
   text
 }
 
-pub spec fn are_lines(descriptions: [Text]) -> Bool {
-  every description in descriptions { is_one_line(description) }
-}
+fn Task.in_words(self) -> Text {
+  claim result == ended(@lines())
 
-// The lines that one shoe gets.
-pub spec fn section(heading: [u8], descriptions: [Text]) -> [[u8]] {
-  if descriptions.is_empty() { return [heading + " no repairs"] }
-  [heading] + descriptions.map(description => "  - " + description.bytes)
+  var text = "  - {@description}\n"
+  for at, answer in @answers {
+    invariant text == "  - {@description}\n".bytes + ended(@answers[..at].map(done => done.line()))
+
+    if answer.choice is some(name) {
+      text.add("      {answer.question}: {name}\n")
+    } else {
+      text.add("      {answer.question} (not given)\n")
+    }
+  }
+
+  text
 }
 
 // Joins lines into text, with a line break after each.

@@ -1,0 +1,95 @@
+// What the workshop has to be shown for the numbers in a code. Only claims use this.
+part of workshop
+
+// Each of a shoe's numbers is a repair, or a choice for one of its repairs, and no question has
+// two.
+pub spec fn is_coherent(shop: Catalog, numbers: [RepairNumber]) -> Bool {
+  are_listed = every number in numbers {
+    shop.repair(number) is not none
+      or (shop.choices.get(number) is some(choice) and numbers.has(choice.repair))
+  }
+
+  are_listed and every a in numbers {
+    every b in numbers {
+      if shop.is_same_question(a, b) { a == b }
+    }
+  }
+}
+
+pub spec fn Work.is_for(self, shop: Catalog, order: Order) -> Bool {
+  describes(shop, order.repairs_on(:left), @left)
+    and describes(shop, order.repairs_on(:right), @right)
+}
+
+// There's a task for each of the shoe's repairs, in order.
+pub spec fn describes(shop: Catalog, numbers: [RepairNumber], tasks: [Task]) -> Bool {
+  repairs = repairs_among(shop, numbers)
+  tasks.size == repairs.size
+    and every i, repair in repairs { tasks[i].is_for(shop, repair, numbers) }
+}
+
+pub spec fn repairs_among(shop: Catalog, numbers: [RepairNumber]) -> [RepairNumber] {
+  numbers.filter(number => shop.repair(number) is not none)
+}
+
+// The task has the repair's description, and an answer for each of its questions, in order.
+pub spec fn Task.is_for(
+  self,
+  shop: Catalog,
+  number: RepairNumber,
+  numbers: [RepairNumber],
+) -> Bool {
+  repair = shop.repair(number) else return false
+  @description == repair.description and any firsts: List<ChoiceNumber> {
+    shop.are_questions_of(number, firsts)
+      and @answers.size == firsts.size
+      and every i, first in firsts { @answers[i].is_for(shop, first, numbers) }
+  }
+}
+
+// The question is spelled as on its first choice's line. It has the name of the shoe's choice for
+// that question, and has none only if the shoe has none.
+pub spec fn Answer.is_for(
+  self,
+  shop: Catalog,
+  first: ChoiceNumber,
+  numbers: [RepairNumber],
+) -> Bool {
+  asked = shop.choices.get(first) else return false
+  @question == asked.question
+    and if @choice is some(name) {
+      any number in numbers {
+        shop.is_same_question(first, number) and shop.choices[number].name == name
+      }
+    } else {
+      not any number in numbers { shop.is_same_question(first, number) }
+    }
+}
+
+pub spec fn Work.lines(self) -> [[u8]] {
+  section("Left shoe:", @left) + section("Right shoe:", @right)
+}
+
+// The lines that one shoe gets.
+pub spec fn section(heading: [u8], tasks: [Task]) -> [[u8]] {
+  if tasks.is_empty() { return [heading + " no repairs"] }
+  [heading] + tasks.flat_map(task => task.lines())
+}
+
+pub spec fn Task.lines(self) -> [[u8]] {
+  ["  - " + @description.bytes] + @answers.map(answer => answer.line())
+}
+
+pub spec fn Answer.line(self) -> [u8] {
+  start = "      " + @question.bytes
+  if @choice is some(name) { start + ": " + name.bytes } else { start + " (not given)" }
+}
+
+// None of the words can start a line of their own.
+pub spec fn are_lines(tasks: [Task]) -> Bool {
+  every task in tasks {
+    is_one_line(task.description) and every answer in task.answers {
+      is_one_line(answer.question) and if answer.choice is some(name) { is_one_line(name) }
+    }
+  }
+}
