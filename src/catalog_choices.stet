@@ -65,6 +65,12 @@ pub fn Catalog.choice_number(self, repair: RepairNumber, name: Str) -> ChoiceNum
   @by_choice_name.get((repair, unicode.name_key(name)))
 }
 
+// Returns the names of all the choices for this one's question, in the file's order.
+pub fn Catalog.alternatives(self, choice: Choice) -> List<Text> {
+  key = choice.question_key()
+  @choices.values().filter(other => other.question_key() == key).map(other => other.name)
+}
+
 // Returns a repair's questions in order, each as its choice with the lowest number.
 pub fn Catalog.questions_of(self, repair: RepairNumber) -> List<ChoiceNumber> {
   claim @are_questions_of(repair, result)

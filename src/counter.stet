@@ -1,62 +1,130 @@
-// The clerk's side: from the names of repairs to a ticket code.
-import ./catalog { Catalog }
-import ./order { Order, RepairNumber, Shoe }
+// The clerk's side: from the names of repairs and choices to a ticket code.
+part counter_rules
+
+import ./catalog { Catalog, QuestionKey }
+import ./order { ChoiceNumber, Order, RepairNumber, Shoe }
 import ./ticket
 
-pub type OrderProblem = no_repairs | unknown_name(Text) | named_twice(name: Text, shoe: Shoe)
+// One repair and its choices, as the clerk typed them: `sole:rubber:black`.
+pub data Request { repair: Text, choices: List<Text> }
+
+pub fn Request.parse(typed: Str) -> Request {
+  claim [result.repair] + result.choices == typed.parts(':')
+
+  (repair, some(choices)) = typed.cut(':') else return Request { repair: typed, choices: [] }
+  Request { repair, choices: choices.split(':').map(choice => copy choice) }
+}
+
+pub type OrderProblem =
+  | no_repairs
+  | unknown_name(Text)
+  | named_twice(name: Text, shoe: Shoe)
+  | unknown_choice(repair: Text, name: Text)
+  | two_answers(repair: Text, question: Text, shoe: Shoe)
+  | unanswered(repair: Text, question: Text, choices: List<Text>, shoe: Shoe)
 
 pub fn OrderProblem.message(self) -> Text {
   match self {
     :no_repairs => "an order needs at least one repair: use --left, --right or --both"
     :unknown_name(name) => "there's no repair called \"{name}\" in the list"
     :named_twice(name, shoe) => "\"{name}\" is given twice for the {shoe.name} shoe"
+    :unknown_choice(repair, name) => "\"{repair}\" has no choice called \"{name}\""
+    :two_answers(repair, question, shoe) =>
+      "\"{repair}\" on the {shoe.name} shoe has two answers for \"{question}\""
+    :unanswered(repair, question, choices, shoe) => "\"{repair}\" on the {shoe.name} shoe needs an answer for \"{question}\": {choices.join(", ")}"
   }
 }
 
-pub fn code_for(shop: Catalog, left: [Text], right: [Text]) -> Text {
-  // The code decodes to the repairs that were named for each shoe, and to no others.
+// With `undecided`, questions may be left unanswered.
+pub fn code_for(shop: Catalog, left: [Request], right: [Request], undecided: Bool) -> Text {
+  // The code decodes to the repairs and choices that were named for each shoe, and to no others.
   claim if succeeds {
-    every repair: RepairNumber {
-      ticket.decode(result).asks_for(repair, :left) == is_named(shop, left, repair)
-        and ticket.decode(result).asks_for(repair, :right) == is_named(shop, right, repair)
+    every number: RepairNumber {
+      ticket.decode(result).asks_for(number, :left) == is_named(shop, left, number)
+        and ticket.decode(result).asks_for(number, :right) == is_named(shop, right, number)
     }
   }
 
   claim if succeeds { ticket.is_in_capitals(result) }
 
-  // An order is refused only if it's empty, or a name is unknown or repeated for one shoe.
+  // An order is refused only if it's empty, or what it says for one shoe isn't clear.
   claim succeeds
-    == (left.size + right.size > 0 and are_clear(shop, left) and are_clear(shop, right))
+    == (left.size + right.size > 0
+      and are_clear(shop, left, undecided)
+      and are_clear(shop, right, undecided))
 
-  on_left = numbers_of(shop, left, :left)
-  on_right = numbers_of(shop, right, :right)
+  on_left = numbers_of(shop, left, :left, undecided)
+  on_right = numbers_of(shop, right, :right, undecided)
   ticket.encode(Order.for_pair(on_left, on_right) else fail OrderProblem.no_repairs)
 }
 
-pub spec fn is_named(shop: Catalog, names: [Text], repair: RepairNumber) -> Bool {
-  any name in names { shop.number_of(name) == repair }
-}
-
-pub spec fn are_clear(shop: Catalog, names: [Text]) -> Bool {
-  every i, name in names {
-    shop.number_of(name) is not none
-      and every earlier in 0..i { shop.number_of(names[earlier]) != shop.number_of(name) }
-  }
-}
-
-fn numbers_of(shop: Catalog, names: [Text], shoe: Shoe) -> List<RepairNumber> {
-  claim succeeds == are_clear(shop, names)
+fn numbers_of(
+  shop: Catalog,
+  requests: [Request],
+  shoe: Shoe,
+  undecided: Bool,
+) -> List<RepairNumber> {
+  claim succeeds == are_clear(shop, requests, undecided)
   claim if succeeds {
-    result.size == names.size and every i, name in names { shop.number_of(name) == result[i] }
+    every number: RepairNumber { result.has(number) == is_named(shop, requests, number) }
   }
 
   var numbers = List<RepairNumber>(), seen = Set<RepairNumber>()
-  for name in names {
-    number = shop.number_of(name) else fail OrderProblem.unknown_name(name)
+  for request in requests {
+    repair = repair_of(shop, request)
 
     // A code can't say "twice", and the second may have been meant for the other shoe.
-    if not seen.add(number) { fail OrderProblem.named_twice(name, shoe) }
+    if not seen.add(repair) { fail OrderProblem.named_twice(request.repair, shoe) }
+    numbers.push(repair)
+    numbers.append(choices_of(shop, repair, request, shoe, undecided))
+  }
+
+  numbers
+}
+
+fn repair_of(shop: Catalog, request: Request) -> RepairNumber {
+  // To a shop that has no choices, a colon is just part of a wrong name.
+  if shop.choices.is_empty() and not request.choices.is_empty() {
+    fail OrderProblem.unknown_name("{request.repair}:{request.choices.join(":")}")
+  }
+
+  shop.number_of(request.repair) else fail OrderProblem.unknown_name(request.repair)
+}
+
+fn choices_of(
+  shop: Catalog,
+  repair: RepairNumber,
+  request: Request,
+  shoe: Shoe,
+  undecided: Bool,
+) -> List<ChoiceNumber> {
+  claim succeeds
+    == (are_answers(shop, repair, request.choices)
+      and (undecided or answer_all(shop, repair, request.choices)))
+  claim if succeeds {
+    result.size == request.choices.size
+      and every i, name in request.choices { shop.choice_number(repair, name) == result[i] }
+  }
+
+  var numbers = List<ChoiceNumber>(), answered = Set<QuestionKey>()
+  for name in request.choices {
+    number =
+      shop.choice_number(repair, name) else fail OrderProblem.unknown_choice(request.repair, name)
+    choice = shop.choices[number]
+    if not answered.add(choice.question_key()) {
+      fail OrderProblem.two_answers(request.repair, choice.question, shoe)
+    }
+
     numbers.push(number)
+  }
+
+  if undecided { return numbers }
+
+  for first in shop.questions_of(repair) {
+    asked = shop.choices[first]
+    if not answered.has(asked.question_key()) {
+      fail OrderProblem.unanswered(request.repair, asked.question, shop.alternatives(asked), shoe)
+    }
   }
 
   numbers

@@ -5,7 +5,7 @@ import cli
 import io
 import printf
 import ./catalog { Catalog }
-import ./counter
+import ./counter { Request }
 import ./order { Order, RepairNumber }
 import ./ticket
 import ./workshop
@@ -22,9 +22,11 @@ type Command =
   | list                       // show the shop's repairs
 
 data Encode {
-  left: List<Text>,   // repairs for the left shoe, separated by commas
+  // repairs for the left shoe, separated by commas, each as REPAIR or REPAIR:CHOICE:...
+  left: List<Text>,
   right: List<Text>,  // repairs for the right shoe
   both: List<Text>,   // repairs for both shoes
+  undecided: Bool,    // allow questions to be left unanswered
 }
 
 Options is cli.Cli { repairs as "-f --repairs FILE", command as "COMMAND" }
@@ -75,14 +77,22 @@ fn split_names(arguments: [Text]) -> List<Text> {
   names
 }
 
+fn requests_in(arguments: [Text]) -> List<Request> {
+  claim result.size == split_names(arguments).size and every i, request in result {
+    [request.repair] + request.choices == split_names(arguments)[i].parts(':')
+  }
+
+  split_names(arguments).map(typed => Request.parse(typed))
+}
+
 fn encode(shop: Catalog, order: Encode) -> Text {
   claim if succeeds { is_code_for(shop, order, result) }
   claim succeeds == is_clear(shop, order)
 
-  both = split_names(order.both)
-  left = split_names(order.left) + both
-  right = split_names(order.right) + both
-  code = counter.code_for(shop, left, right) catch problem {
+  both = requests_in(order.both)
+  left = requests_in(order.left) + both
+  right = requests_in(order.right) + both
+  code = counter.code_for(shop, left, right, order.undecided) catch problem {
     fail Failure { exit_code: refused_code, message: problem.message() }
   }
 

@@ -332,3 +332,73 @@ test "a code with a stray choice or two answers is rejected, and nothing in it i
       == rejected("repair 19 isn't in the list")
   })
 }
+
+test "choices follow their repair, in any order and any case" with scenarios {
+  order = each(
+    "--both 'sole:Natural : rubber' --left 'heel,dye:dark brown' --right dye:black",
+    "-r dye:BLACK,sole:rubber:natural -l 'sole:natural:rubber, DYE : Dark Brown ' -l heel",
+  )
+
+  in_shop_with_choices(() => {
+    expect run_command("encode {order}") == printed("24RK47754T\n")
+    expect run_command("encode {order} --undecided") == printed("24RK47754T\n")
+  })
+}
+
+test "an unanswered question is refused with its choices, unless the order is undecided"
+    with scenarios {
+  in_shop_with_choices(() => {
+    expect run_command("encode --left sole:black")
+      == failed(1, "\"sole\" on the left shoe needs an answer for \"material\": leather, rubber")
+    expect run_command("encode --left sole:rubber:black --right sole:rubber")
+      == failed(1, "\"sole\" on the right shoe needs an answer for \"color\": natural, black")
+    expect run_command("encode --right dye --both sole")
+      == failed(1, "\"sole\" on the left shoe needs an answer for \"material\": leather, rubber")
+
+    expect run_command("encode --undecided --left sole:black --right dye") == printed("5RN8VR\n")
+    expect run_command("encode --undecided -l heel -r sole,stitching") == printed("2334N\n")
+  })
+}
+
+test "a wrong or a repeated choice is refused, even if the order is undecided" with scenarios {
+  flag = each("", "--undecided")
+  two_materials = "\"sole\" on the left shoe has two answers for \"material\""
+  in_shop_with_choices(() => {
+    for (order, message) in [
+      ("-l dye:", "\"dye\" has no choice called \"\""),
+      ("-l sole:rubber::black", "\"sole\" has no choice called \"\""),
+      ("-l dye:natural", "\"dye\" has no choice called \"natural\""),
+      ("-l heel:black", "\"heel\" has no choice called \"black\""),
+      ("-l dye:heel", "\"dye\" has no choice called \"heel\""),
+      ("-l dye:black,rubber", "there's no repair called \"rubber\" in the list"),
+      ("-l :black", "there's no repair called \"\" in the list"),
+      ("--both sole:leather:rubber", two_materials),
+      ("-l sole:rubber:black:RUBBER", two_materials),
+      ("-r sole:natural:black", "\"sole\" on the right shoe has two answers for \"color\""),
+      ("-l 'dye:black,dye:dark brown'", "\"dye\" is given twice for the left shoe"),
+      ("-r dye:black -b dye:black", "\"dye\" is given twice for the right shoe"),
+    ] {
+      expect run_command("encode {flag} {order}") == failed(1, message)
+    }
+  })
+}
+
+test "with a list that has no choices, a colon is part of a wrong name" with scenarios {
+  name = each("heel:black", "heel:", "lace:a:b")
+  in_shop(() => {
+    expect run_command("encode -l heel,{name}")
+      == failed(1, "there's no repair called \"{name}\" in the list")
+  })
+}
+
+test "a repair can't have an earlier choice's number" with scenarios {
+  in_shop(() => {
+    write_file(
+      "repairs.txt",
+      "1 heel: new heel\n2 sole: new sole\nchoice 3 sole, material: leather\n3 stitching: stitching\n",
+    )
+
+    expect run_command("encode --left heel")
+      == failed(2, "line 4 of the list of repairs: an earlier choice has the same number")
+  })
+}

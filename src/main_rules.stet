@@ -64,10 +64,11 @@ spec fn is_answer(shop: Catalog, command: Command, output: [u8]) -> Bool {
 }
 
 spec fn mentions(shop: Catalog, arguments: [Text], repair: RepairNumber) -> Bool {
-  counter.is_named(shop, split_names(arguments), repair)
+  counter.is_named(shop, requests_in(arguments), repair)
 }
 
-// The output is one line, with a code for the repairs that were typed for each shoe and no others.
+// The output is one line, with a code for just the repairs and choices that were typed for each
+// shoe.
 spec fn is_code_for(shop: Catalog, typed: Encode, output: Str) -> Bool {
   code = output.strip_suffix("\n") else return false
   order = ticket.decode(code) catch _ { return false }
@@ -78,14 +79,14 @@ spec fn is_code_for(shop: Catalog, typed: Encode, output: Str) -> Bool {
   }
 }
 
-// There's at least one name, each is in the list, and neither shoe gets a repair twice.
+// There's at least one repair, and what each shoe gets is clear.
 spec fn is_clear(shop: Catalog, typed: Encode) -> Bool {
-  left = split_names(typed.left)
-  right = split_names(typed.right)
-  both = split_names(typed.both)
+  left = requests_in(typed.left)
+  right = requests_in(typed.right)
+  both = requests_in(typed.both)
   left.size + right.size + both.size > 0
-    and counter.are_clear(shop, left + both)
-    and counter.are_clear(shop, right + both)
+    and counter.are_clear(shop, left + both, typed.undecided)
+    and counter.are_clear(shop, right + both, typed.undecided)
 }
 
 // The code is valid, and what it holds for each shoe makes sense by the list.
@@ -102,8 +103,9 @@ spec fn shows(shop: Catalog, order: Order, output: [u8]) -> Bool {
   }
 }
 
-// Rule 1, from the counter to the workshop: the code that's printed for an order is accepted, and
-// what's printed for it has on each shoe just the repairs that were typed for that shoe.
+// Rules 1 and 6, from the counter to the workshop: the code that's printed for an order is
+// accepted, and what's printed for it has on each shoe just the repairs and choices that were typed
+// for it.
 pub proof fn the_workshop_reads_what_was_typed(shop: Catalog, typed: Encode, repair: RepairNumber) {
   claim if encode(shop, typed) returns line {
     line.strip_suffix("\n") is some(code)
