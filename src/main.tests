@@ -402,3 +402,121 @@ test "a repair can't have an earlier choice's number" with scenarios {
       == failed(2, "line 4 of the list of repairs: an earlier choice has the same number")
   })
 }
+
+// A model of choices that's written from the ticket. A choice's name is its number.
+data ModelChoice { number: Int, repair: Int, question: Text }
+data ModelShop { repairs: List<Int>, choices: List<ModelChoice> }
+
+fn ModelShop.list(self) -> Text {
+  @repairs.map(number => "{number} r{number}: repair {number}\n").join("")
+    + @choices.map(c => "choice {c.number} R{c.repair}, {c.question}: c{c.number}\n").join("")
+}
+
+fn ModelChoice.rivals(self, other: ModelChoice) -> Bool {
+  @repair == other.repair and @question.lower_ascii() == other.question.lower_ascii()
+}
+
+// Returns none if a code with these numbers on a shoe has to be rejected.
+fn ModelShop.words(self, numbers: [Int]) -> Text? {
+  made = @choices.filter(choice => numbers.has(choice.number))
+  for choice in made {
+    if not numbers.has(choice.repair) or made.count(other => other.rivals(choice)) > 1 {
+      return none
+    }
+  }
+
+  var words = ""
+  for repair in @repairs.sorted().filter(number => numbers.has(number)) {
+    words.add("\n  - repair {repair}")
+    for choice in @choices.filter(choice => choice.repair == repair).sorted_by(c => c.number) {
+      if @choices.any(other => other.rivals(choice) and other.number < choice.number) { continue }
+
+      answer = made.first_where(other => other.rivals(choice)).map(other => ": c{other.number}")
+      words.add("\n      {choice.question}{answer else " (not given)"}")
+    }
+  }
+
+  if words.is_empty() { " no repairs" } else { words }
+}
+
+// Types each choice after its repair. One that has no repair is typed as if it were one.
+fn ModelShop.typed(self, numbers: [Int]) -> List<Text> {
+  made = @choices.filter(choice => numbers.has(choice.number))
+  var typed = made.filter(choice => not numbers.has(choice.repair)).map(c => "c{c.number}")
+  for repair in @repairs.filter(number => numbers.has(number)) {
+    typed.push("r{repair}" + made.filter(c => c.repair == repair).map(c => ":c{c.number}").join(""))
+  }
+
+  typed
+}
+
+// Tries the code that holds these numbers, and the order that names them.
+fn ModelShop.check(self, shop: Catalog, left: [Int], right: [Int]) {
+  code = model_code(left, right)
+  undecided = Encode { left: @typed(left), right: @typed(right), both: [], undecided: true }
+  (some(on_left), some(on_right)) = (@words(left), @words(right)) else {
+    expect decode(shop, code) fails Failure { exit_code: 1, .. }
+    expect encode(shop, undecided) fails Failure { exit_code: 1, .. }
+    return
+  }
+
+  words = "Left shoe:{on_left}\nRight shoe:{on_right}\n"
+  expect decode(shop, code) == words
+  expect encode(shop, undecided) == "{code}\n"
+
+  decided = Encode { ..undecided, undecided: false }
+  if words.contains("(not given)") {
+    expect encode(shop, decided) fails Failure { exit_code: 1, .. }
+  } else {
+    expect encode(shop, decided) == "{code}\n"
+  }
+}
+
+test "of all the codes for a small list, just those that encode writes are accepted" {
+  model = ModelShop {
+    repairs: [5, 2],
+    choices: [
+      ModelChoice { number: 6, repair: 2, question: "Color" },
+      ModelChoice { number: 3, repair: 2, question: "material" },
+      ModelChoice { number: 1, repair: 2, question: "color" },
+      ModelChoice { number: 4, repair: 5, question: "color" },
+    ],
+  }
+
+  shop = catalog.parse(model.list())
+  var subsets: List<List<Int>> = [[]]
+  for number in 1..=6 { subsets += subsets.map(subset => subset + [number]) }
+
+  for left in subsets {
+    for right in subsets {
+      if left.size + right.size > 0 { model.check(shop, left, right) }
+    }
+  }
+}
+
+type ModelQuestion = Int where 0 <= it < 4
+
+test "choices match the model, whatever their numbers" (
+  first: ModelRepair,
+  lines: List<(ModelRepair, (u8, ModelQuestion)?, ModelOption?)>,
+) {
+  var model = ModelShop { repairs: [first], choices: [] }
+  var left: List<Int> = [first], right: List<Int> = [first]
+  for (number, asked, option) in lines {
+    if model.repairs.has(number) or model.choices.any(c => c.number == number) { continue }
+
+    if asked is some((at, question)) {
+      repair = model.repairs[at % model.repairs.size]
+      model.choices.push(ModelChoice { number, repair, question: ["a", "A", "b", "c"][question] })
+    } else {
+      model.repairs.push(number)
+    }
+
+    // Most random orders are refused, so each is tried, and only one that reads is built on.
+    more_left = if option is some(:left | :both) { left + [number] } else { left }
+    more_right = if option is some(:right | :both) { right + [number] } else { right }
+    model.check(catalog.parse(model.list()), more_left, more_right)
+    if model.words(more_left) is not none { left = more_left }
+    if model.words(more_right) is not none { right = more_right }
+  }
+}
