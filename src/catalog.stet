@@ -57,7 +57,9 @@ pub type Catalog {
   // A question leads to one of its own choices, and it has no lower one.
   claim every repair, questions in @questions {
     every key, number in questions {
-      @choices.get(number) is some(choice) and choice.question_key() == (repair, key)
+      @choices.get(number) is some(choice)
+        and choice.repair == repair
+        and unicode.name_key(choice.question) == key
     }
   }
 
@@ -111,18 +113,24 @@ pub fn parse(text: Str) -> Catalog {
 
     line = unicode.trim(untrimmed)
     if line.is_empty() or line.starts_with("#") {
-      // Skipping the line loses no repair.
-      prove entry_in(line) is none
+      proof skipping_keeps_up(catalog, lines, index)
       continue
     }
 
     {
-      if after_choice_word(line) is some(rest) {
-        catalog.add_choice(parse_choice(rest))
+      spec before = catalog
+      if is_choice_line(line) {
+        choice = parse_choice(line)
+        proof room_for_choice_means_no_clash(catalog, lines, index, choice)
+        spec added = choice
+        catalog.add_choice(choice)
+        proof adding_a_choice_keeps_up(before, catalog, lines, index, added)
       } else {
         (number, repair) = parse_repair(line)
         proof room_means_no_clash(catalog, lines, index, number, repair)
+        spec added = repair
         catalog.add(number, repair)
+        proof adding_a_repair_keeps_up(before, catalog, lines, index, number, added)
       }
     } catch problem {
       prove not is_sound(lines, index)
@@ -179,13 +187,7 @@ fn is_printable(text: Str) -> Bool {
 fn Catalog.add(edit self, number: RepairNumber, take repair: Repair) {
   proved require is_one_line(repair.description)
   claim succeeds == (old self).has_room_for(number, repair)
-  claim if succeeds {
-    @repair(number) == repair and every other: RepairNumber {
-      other == number or @repair(other) == (old self).repair(other)
-    }
-  }
-
-  claim identical(@choices, old @choices)
+  claim if succeeds { @adds_repair_to(old self, number, repair) }
 
   name = unicode.name_key(repair.name)
   description = unicode.name_key(repair.description)

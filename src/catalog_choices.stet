@@ -7,24 +7,27 @@ pub data Choice { repair: RepairNumber, question: Text, name: Text }
 // Two choices answer the same question if they have the same key.
 pub type QuestionKey = (RepairNumber, Text)
 
-pub fn Choice.question_key(self) -> QuestionKey {
-  claim result == (@repair, unicode.name_key(@question))
-
-  (@repair, unicode.name_key(@question))
-}
+pub fn Choice.question_key(self) -> QuestionKey { (@repair, unicode.name_key(@question)) }
 
 // A choice's line, before its repair has been looked up.
 data ChoiceLine { number: ChoiceNumber, repair: Text, question: Text, name: Text }
 
-// Returns the rest of a line whose first word is `choice`.
-fn after_choice_word(line: Str) -> Str? {
-  rest = try line.strip_prefix("choice")
-  if blanks.has(try rest.get(0)) { unicode.trim(rest) } else { none }
+fn is_choice_line(line: Str) -> Bool {
+  claim if result { entry_in(line) is none } else { choice_in(line) is none }
+
+  line.starts_with("choice ") or line.starts_with("choice\t")
 }
 
-// Reads `NUMBER REPAIR, QUESTION: NAME`.
-fn parse_choice(text: Str) -> ChoiceLine {
-  (digits, subject, name) = split_line(text) else fail LineProblem.malformed_choice
+// Reads `choice NUMBER REPAIR, QUESTION: NAME`.
+fn parse_choice(line: Str) -> ChoiceLine {
+  proved require is_choice_line(line)
+  claim succeeds == (choice_in(line) is some(entry) and entry.is_allowed())
+  claim if succeeds {
+    result.is_on(line) and is_one_line(result.question) and is_one_line(result.name)
+  }
+
+  rest = unicode.trim(line["choice".size..])
+  (digits, subject, name) = split_line(rest) else fail LineProblem.malformed_choice
   (repair, some(untrimmed)) = subject.cut(',') else fail LineProblem.malformed_choice
   question = unicode.trim(untrimmed)
   if question.is_empty() { fail LineProblem.malformed_choice }
@@ -33,11 +36,18 @@ fn parse_choice(text: Str) -> ChoiceLine {
   if question.has(',') or name.has(',') or name.has(':') { fail LineProblem.separator_in_choice }
   if not is_printable(question) or not is_printable(name) { fail LineProblem.unprintable_choice }
 
+  proof a_name_has_no_colon(rest)
+  prove not subject.has(':')
+  prove not untrimmed.has(':')
+  proof trimming_adds_nothing(untrimmed, ':')
+
   ChoiceLine { number, repair: unicode.trim(repair), question, name }
 }
 
 fn Catalog.add_choice(edit self, take line: ChoiceLine) {
   proved require is_one_line(line.question) and is_one_line(line.name)
+  claim succeeds == (old self).has_room_for_choice(line)
+  claim if succeeds { @adds_choice_to(old self, line) }
 
   repair = @number_of(line.repair) else fail LineProblem.no_such_repair
   name = (repair, unicode.name_key(line.name))
@@ -65,6 +75,18 @@ pub fn Catalog.choice_number(self, repair: RepairNumber, name: Str) -> ChoiceNum
   @by_choice_name.get((repair, unicode.name_key(name)))
 }
 
+// From the file to the lookups: a line's repair and name lead to that line's choice.
+pub proof fn a_listed_choice_is_found(text: Str, at: Int) {
+  require 0 <= at < lines_of(text).size
+  claim if parse(text) returns catalog
+      and choice_in(unicode.trim(lines_of(text)[at])) is some(entry) {
+    catalog.number_of(entry.repair) is some(repair)
+      and catalog.choice_number(repair, entry.name) is some(number)
+      and catalog.choices.get(number) is some(choice)
+      and entry.matches(catalog, number, choice)
+  }
+}
+
 // Returns the names of all the choices for this one's question, in the file's order.
 pub fn Catalog.alternatives(self, choice: Choice) -> List<Text> {
   key = choice.question_key()
@@ -76,7 +98,9 @@ pub fn Catalog.questions_of(self, repair: RepairNumber) -> List<ChoiceNumber> {
   claim @are_questions_of(repair, result)
 
   questions = @questions.get(repair) else return []
-  questions.values().sorted()
+  firsts = questions.values().sorted()
+  proof lowest_choices_are_the_questions(self, repair, questions, firsts)
+  firsts
 }
 
 // Each of the repair's questions is there once, as its lowest choice, and they're in that order.

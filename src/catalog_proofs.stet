@@ -20,8 +20,156 @@ proof fn room_means_no_clash(
   require entry_in(unicode.trim(lines[at])) is some(entry)
     and entry.is_allowed()
     and entry.matches(number, repair)
+  require choice_in(unicode.trim(lines[at])) is none
   claim if is_sound(lines, at) { catalog.has_room_for(number, repair) }
   claim if catalog.has_room_for(number, repair) { is_sound(lines, at) }
+}
+
+spec fn ChoiceLine.is_on(self, line: Str) -> Bool {
+  choice_in(line) is some(entry)
+    and entry.is_allowed()
+    and entry.number == @number
+    and entry.repair == @repair
+    and entry.question == @question
+    and entry.name == @name
+}
+
+spec fn Catalog.has_room_for_choice(self, line: ChoiceLine) -> Bool {
+  @by_name.get(unicode.name_key(line.repair)) is some(repair)
+    and not @repairs.has(line.number)
+    and not @choices.has(line.number)
+    and not @by_choice_name.has((repair, unicode.name_key(line.name)))
+}
+
+// The same goes for a choice.
+proof fn room_for_choice_means_no_clash(catalog: Catalog, lines: [Str], at: Int, line: ChoiceLine) {
+  require 0 <= at < lines.size, catalog.has_just(lines[..at]), not is_skipped(lines[at])
+  require line.is_on(unicode.trim(lines[at]))
+  claim if is_sound(lines, at) { catalog.has_room_for_choice(line) }
+  claim if catalog.has_room_for_choice(line) { is_sound(lines, at) }
+}
+
+spec fn Catalog.adds_repair_to(
+  self,
+  before: Catalog,
+  number: RepairNumber,
+  repair: Repair,
+) -> Bool {
+  identical(@choices, before.choices)
+    and not before.repairs.has(number)
+    and @repairs.get(number) == repair
+    and every other: RepairNumber {
+      other == number or @repairs.get(other) == before.repairs.get(other)
+    }
+}
+
+spec fn Catalog.adds_choice_to(self, before: Catalog, line: ChoiceLine) -> Bool {
+  identical(@repairs, before.repairs)
+    and not before.choices.has(line.number)
+    and @choices.get(line.number) is some(choice)
+    and @is_called(choice.repair, line.repair)
+    and choice.question == line.question
+    and choice.name == line.name
+    and every other: ChoiceNumber {
+      other == line.number or @choices.get(other) == before.choices.get(other)
+    }
+}
+
+// After each kind of line, the catalog has just what the lines so far say.
+proof fn skipping_keeps_up(catalog: Catalog, lines: [Str], at: Int) {
+  require 0 <= at < lines.size, catalog.has_just(lines[..at]), is_skipped(lines[at])
+  claim catalog.has_just(lines[..at + 1]) and is_sound(lines, at)
+
+  prove entry_in(unicode.trim(lines[at])) is none
+  prove choice_in(unicode.trim(lines[at])) is none
+}
+
+proof fn adding_a_repair_keeps_up(
+  before: Catalog,
+  after: Catalog,
+  lines: [Str],
+  at: Int,
+  number: RepairNumber,
+  repair: Repair,
+) {
+  require 0 <= at < lines.size,
+    before.has_just(lines[..at]),
+    after.adds_repair_to(before, number, repair)
+  require entry_in(unicode.trim(lines[at])) is some(entry) and entry.matches(number, repair)
+  require choice_in(unicode.trim(lines[at])) is none
+  claim after.has_just_repairs(lines[..at + 1])
+  claim after.has_just_choices(lines[..at + 1])
+}
+
+proof fn adding_a_choice_keeps_up(
+  before: Catalog,
+  after: Catalog,
+  lines: [Str],
+  at: Int,
+  line: ChoiceLine,
+) {
+  require 0 <= at < lines.size, before.has_just(lines[..at]), after.adds_choice_to(before, line)
+  require line.is_on(unicode.trim(lines[at])), entry_in(unicode.trim(lines[at])) is none
+  claim after.has_just_repairs(lines[..at + 1])
+  claim after.has_just_choices(lines[..at + 1])
+}
+
+proof fn lowest_choices_are_the_questions(
+  catalog: Catalog,
+  repair: RepairNumber,
+  questions: Map<Text, ChoiceNumber>,
+  firsts: [ChoiceNumber],
+) {
+  require catalog.questions.get(repair) is some(own) and identical(own, questions)
+  require firsts == questions.values().sorted()
+  claim catalog.are_questions_of(repair, firsts)
+
+  lowest = questions.values()
+  entries = questions.entry_list()
+  prove every i, entry in entries {
+    lowest[i] == entry.value and questions.get(entry.key) == entry.value
+  }
+
+  prove every i, entry in entries { catalog.answers(lowest[i], repair, entry.key) }
+  prove every i, entry in entries {
+    every j in 0..i { entries[j].key != entry.key }
+  }
+
+  prove every i, first in lowest {
+    every j in 0..i { lowest[j] != first }
+  }
+
+  prove every first in lowest {
+    catalog.choices.get(first) is some(choice)
+      and choice.repair == repair
+      and questions.get(unicode.name_key(choice.question)) == first
+  }
+
+  prove every first in firsts {
+    catalog.choices.get(first) is some(choice)
+      and choice.repair == repair
+      and questions.get(unicode.name_key(choice.question)) == first
+  }
+
+  prove every i, first in firsts {
+    every j in 0..i { firsts[j] < first }
+  }
+
+  prove every _, first in questions { firsts.has(first) }
+}
+
+spec fn Catalog.answers(self, number: ChoiceNumber, repair: RepairNumber, key: Text) -> Bool {
+  @choices.get(number) is some(choice)
+    and choice.repair == repair
+    and unicode.name_key(choice.question) == key
+}
+
+proof fn a_name_has_no_colon(line: Str) {
+  claim if split_line(line) is some((_, name, _)) { not name.has(':') }
+}
+
+proof fn trimming_adds_nothing(text: Str, byte: u8) {
+  claim if unicode.trim(text).bytes.has(byte) { text.bytes.has(byte) }
 }
 
 proof fn ascii_byte_is_a_character(text: Str, at: Int) {
