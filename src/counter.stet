@@ -1,6 +1,7 @@
 // The clerk's side: from the names of repairs and choices to a ticket code.
 part counter_rules
 
+import unicode
 import ./catalog { Catalog, QuestionKey }
 import ./order { ChoiceNumber, Order, RepairNumber, Shoe }
 import ./ticket
@@ -70,7 +71,18 @@ fn numbers_of(
   }
 
   var numbers = List<RepairNumber>(), seen = Set<RepairNumber>()
-  for request in requests {
+  for at, request in requests {
+    invariant are_clear(shop, requests[..at], undecided)
+    invariant every number: RepairNumber {
+      numbers.has(number) == is_named(shop, requests[..at], number)
+    }
+
+    invariant every number: RepairNumber {
+      seen.has(number) == any done in requests[..at] { shop.number_of(done.repair) == number }
+    }
+
+    prove if are_clear(shop, requests, undecided) { request.is_clear(shop, undecided) }
+
     repair = repair_of(shop, request)
 
     // A code can't say "twice", and the second may have been meant for the other shoe.
@@ -83,6 +95,15 @@ fn numbers_of(
 }
 
 fn repair_of(shop: Catalog, request: Request) -> RepairNumber {
+  claim if succeeds { shop.number_of(request.repair) == result }
+  claim if fails { not request.is_clear(shop, true) }
+
+  prove if shop.choices.is_empty()
+      and request.choices.size > 0
+      and shop.number_of(request.repair) is some(repair) {
+    shop.choice_number(repair, request.choices[0]) is none
+  }
+
   // To a shop that has no choices, a colon is just part of a wrong name.
   if shop.choices.is_empty() and not request.choices.is_empty() {
     fail OrderProblem.unknown_name("{request.repair}:{request.choices.join(":")}")
@@ -107,7 +128,15 @@ fn choices_of(
   }
 
   var numbers = List<ChoiceNumber>(), answered = Set<QuestionKey>()
-  for name in request.choices {
+  for at, name in request.choices {
+    invariant numbers.size == at
+      and every i in 0..at { shop.choice_number(repair, request.choices[i]) == numbers[i] }
+    invariant are_answers(shop, repair, request.choices[..at])
+    invariant every number, choice in shop.choices {
+      answered.has((choice.repair, unicode.name_key(choice.question)))
+        == answer(shop, repair, request.choices[..at], number)
+    }
+
     number =
       shop.choice_number(repair, name) else fail OrderProblem.unknown_choice(request.repair, name)
     choice = shop.choices[number]

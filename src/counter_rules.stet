@@ -7,12 +7,16 @@ pub spec fn is_named(shop: Catalog, requests: [Request], number: RepairNumber) -
 
 // The number is the request's repair, or one of the choices that were given for it.
 pub spec fn Request.names(self, shop: Catalog, number: RepairNumber) -> Bool {
+  opaque
+
   repair = shop.number_of(@repair) else return false
   number == repair or any name in @choices { shop.choice_number(repair, name) == number }
 }
 
 // Each request is clear by itself, and no two are for the same repair.
 pub spec fn are_clear(shop: Catalog, requests: [Request], undecided: Bool) -> Bool {
+  opaque
+
   every i, request in requests {
     request.is_clear(shop, undecided) and every earlier in 0..i {
       shop.number_of(requests[earlier].repair) != shop.number_of(request.repair)
@@ -27,6 +31,8 @@ pub spec fn Request.is_clear(self, shop: Catalog, undecided: Bool) -> Bool {
 
 // Each name is one of the repair's choices, and no two answer the same question.
 pub spec fn are_answers(shop: Catalog, repair: RepairNumber, names: [Text]) -> Bool {
+  opaque
+
   every i, name in names {
     shop.choice_number(repair, name) is some(number)
       and not answer(shop, repair, names[..i], number)

@@ -92,6 +92,8 @@ fn encode(shop: Catalog, order: Encode) -> Text {
   both = requests_in(order.both)
   left = requests_in(order.left) + both
   right = requests_in(order.right) + both
+  prove identical(left, requests_in(order.left) + requests_in(order.both))
+  prove identical(right, requests_in(order.right) + requests_in(order.both))
   code = counter.code_for(shop, left, right, order.undecided) catch problem {
     fail Failure { exit_code: refused_code, message: problem.message() }
   }

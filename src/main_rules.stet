@@ -70,6 +70,8 @@ spec fn mentions(shop: Catalog, arguments: [Text], repair: RepairNumber) -> Bool
 // The output is one line, with a code for just the repairs and choices that were typed for each
 // shoe.
 spec fn is_code_for(shop: Catalog, typed: Encode, output: Str) -> Bool {
+  opaque
+
   code = output.strip_suffix("\n") else return false
   order = ticket.decode(code) catch _ { return false }
   ticket.is_in_capitals(code) and every repair: RepairNumber {
@@ -81,6 +83,8 @@ spec fn is_code_for(shop: Catalog, typed: Encode, output: Str) -> Bool {
 
 // There's at least one repair, and what each shoe gets is clear.
 spec fn is_clear(shop: Catalog, typed: Encode) -> Bool {
+  opaque
+
   left = requests_in(typed.left)
   right = requests_in(typed.right)
   both = requests_in(typed.both)
@@ -98,6 +102,8 @@ spec fn is_readable(shop: Catalog, code: Str) -> Bool {
 
 // The output is the left shoe's lines and then the right's, each ending in a line break.
 spec fn shows(shop: Catalog, order: Order, output: [u8]) -> Bool {
+  opaque
+
   any work: workshop.Work {
     work.is_for(shop, order) and output.parts('\n') == work.lines() + [""]
   }
