@@ -105,6 +105,8 @@ pub fn Catalog.questions_of(self, repair: RepairNumber) -> List<ChoiceNumber> {
 
 // Each of the repair's questions is there once, as its lowest choice, and they're in that order.
 pub spec fn Catalog.are_questions_of(self, repair: RepairNumber, firsts: [ChoiceNumber]) -> Bool {
+  opaque
+
   are_its_own = every first in firsts {
     @choices.get(first) is some(choice) and choice.repair == repair
   }

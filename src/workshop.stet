@@ -1,6 +1,7 @@
 // The workshop's side: from a ticket code to the repairs and choices in plain words.
-part workshop_rules
+part workshop_rules, workshop_proofs
 
+import unicode
 import ./catalog { Catalog, QuestionKey, is_one_line }
 import ./order { ChoiceNumber, Order, RepairNumber }
 import ./ticket
@@ -35,6 +36,8 @@ pub fn work_for(shop: Catalog, code: Str) -> Work {
   // Work is shown only for a valid code, and each shoe gets what the code has for it.
   claim if succeeds { result.is_for(shop, ticket.decode(code)) }
 
+  claim if succeeds { are_lines(result.left) and are_lines(result.right) }
+
   // A valid code is turned away only if it makes no sense by the list.
   claim if ticket.decode(code) returns order {
     succeeds
@@ -52,13 +55,22 @@ pub fn work_for(shop: Catalog, code: Str) -> Work {
 // The numbers are one shoe's repairs and choices.
 fn tasks_for(shop: Catalog, numbers: [RepairNumber]) -> List<Task> {
   claim succeeds == is_coherent(shop, numbers)
-  claim if succeeds { describes(shop, numbers, result) }
+  claim if succeeds { describes(shop, numbers, result) and are_lines(result) }
 
   chosen = choices_among(shop, numbers)
   var tasks = List<Task>()
-  for number in numbers {
+  for at, number in numbers {
+    invariant tasks.size == repairs_among(shop, numbers[..at]).size
+    invariant every i, done in repairs_among(shop, numbers[..at]) {
+      tasks[i].is_for(shop, done, numbers)
+    }
+
+    invariant are_lines(tasks)
+
     repair = shop.repair(number) else continue
-    tasks.push(Task { description: repair.description, answers: answers_for(shop, number, chosen) })
+    task = Task { description: repair.description, answers: answers_for(shop, number, chosen) }
+    proof answers_are_the_shoes(shop, numbers, chosen, number, task)
+    tasks.push(task)
   }
 
   tasks
@@ -67,10 +79,17 @@ fn tasks_for(shop: Catalog, numbers: [RepairNumber]) -> List<Task> {
 // Returns the choice that was made for each question that has one.
 fn choices_among(shop: Catalog, numbers: [RepairNumber]) -> Map<QuestionKey, ChoiceNumber> {
   claim succeeds == is_coherent(shop, numbers)
+  claim if succeeds { has_just_choices(result, shop, numbers) }
 
   on_shoe = Set.of(numbers)
   var chosen = Map<QuestionKey, ChoiceNumber>()
-  for number in numbers {
+  for at, number in numbers {
+    invariant has_just_choices(chosen, shop, numbers[..at])
+    invariant every done in numbers[..at] {
+      shop.repair(done) is not none
+        or (shop.choices.get(done) is some(choice) and numbers.has(choice.repair))
+    }
+
     if shop.repair(number) is not none { continue }
 
     choice = shop.choices.get(number) else fail CodeProblem.unlisted_repair(number)
@@ -88,8 +107,15 @@ fn answers_for(
   repair: RepairNumber,
   chosen: Map<QuestionKey, ChoiceNumber>,
 ) -> List<Answer> {
+  proved require every _, number in chosen { shop.choices.has(number) }
+  claim are_answers_from(chosen, shop, repair, result)
+
+  firsts = shop.questions_of(repair)
   var answers = List<Answer>()
-  for first in shop.questions_of(repair) {
+  for at, first in firsts {
+    invariant answers.size == at
+      and every i in 0..at { answers[i].is_from(chosen, shop, firsts[i]) }
+
     asked = shop.choices[first]
     choice = chosen.get(asked.question_key()).map(number => shop.choices[number].name)
     answers.push(Answer { question: asked.question, choice })
@@ -138,17 +164,4 @@ fn Task.in_words(self) -> Text {
   }
 
   text
-}
-
-// Joins lines into text, with a line break after each.
-spec fn ended(lines: [[u8]]) -> [u8] { lines.flat_map(line => line + ['\n']) }
-
-proof fn lines_read_back(lines: [[u8]]) {
-  require every line in lines { not line.has('\n') }
-  claim ended(lines).parts('\n') == lines + [""]
-
-  if lines.size > 0 {
-    lines_read_back(lines[1..])
-    prove ended(lines) == lines[0] + ['\n'] + ended(lines[1..])
-  }
 }

@@ -39,6 +39,8 @@ pub spec fn Task.is_for(
   number: RepairNumber,
   numbers: [RepairNumber],
 ) -> Bool {
+  opaque
+
   repair = shop.repair(number) else return false
   @description == repair.description and any firsts: List<ChoiceNumber> {
     shop.are_questions_of(number, firsts)

@@ -1,0 +1,83 @@
+// The lemmas behind the workshop's claims.
+part of workshop
+
+// Each choice among the numbers is there under its question, and there's nothing else.
+spec fn has_just_choices(
+  chosen: Map<QuestionKey, ChoiceNumber>,
+  shop: Catalog,
+  numbers: [RepairNumber],
+) -> Bool {
+  has_each = every number in numbers {
+    if shop.choices.get(number) is some(choice) {
+      chosen.get((choice.repair, unicode.name_key(choice.question))) == number
+    }
+  }
+
+  has_each and every key, number in chosen {
+    numbers.has(number)
+      and shop.choices.get(number) is some(choice)
+      and (choice.repair, unicode.name_key(choice.question)) == key
+  }
+}
+
+spec fn are_answers_from(
+  chosen: Map<QuestionKey, ChoiceNumber>,
+  shop: Catalog,
+  repair: RepairNumber,
+  answers: [Answer],
+) -> Bool {
+  any firsts: List<ChoiceNumber> {
+    shop.are_questions_of(repair, firsts)
+      and answers.size == firsts.size
+      and every i, first in firsts { answers[i].is_from(chosen, shop, first) }
+  }
+}
+
+spec fn Answer.is_from(
+  self,
+  chosen: Map<QuestionKey, ChoiceNumber>,
+  shop: Catalog,
+  first: ChoiceNumber,
+) -> Bool {
+  asked = shop.choices.get(first) else return false
+  @question == asked.question
+    and if chosen.get((asked.repair, unicode.name_key(asked.question))) is some(number) {
+      shop.choices.get(number) is some(choice) and @choice == choice.name
+    } else {
+      @choice is none
+    }
+}
+
+// Looking a question up in `chosen` is as good as searching the shoe's numbers for its answer.
+proof fn answers_are_the_shoes(
+  shop: Catalog,
+  numbers: [RepairNumber],
+  chosen: Map<QuestionKey, ChoiceNumber>,
+  number: RepairNumber,
+  task: Task,
+) {
+  require has_just_choices(chosen, shop, numbers),
+    are_answers_from(chosen, shop, number, task.answers)
+  require shop.repair(number) is some(repair) and task.description == repair.description
+  claim task.is_for(shop, number, numbers)
+  claim are_lines([task])
+
+  prove every answer in task.answers {
+    every first: ChoiceNumber {
+      if answer.is_from(chosen, shop, first) { answer.is_for(shop, first, numbers) }
+    }
+  }
+}
+
+// Joins lines into text, with a line break after each.
+spec fn ended(lines: [[u8]]) -> [u8] { lines.flat_map(line => line + ['\n']) }
+
+proof fn lines_read_back(lines: [[u8]]) {
+  require every line in lines { not line.has('\n') }
+  claim ended(lines).parts('\n') == lines + [""]
+
+  if lines.size > 0 {
+    lines_read_back(lines[1..])
+    prove ended(lines) == lines[0] + ['\n'] + ended(lines[1..])
+  }
+}
