@@ -125,6 +125,8 @@ pub spec fn Catalog.are_questions_of(self, repair: RepairNumber, firsts: [Choice
 }
 
 pub spec fn Catalog.is_same_question(self, a: ChoiceNumber, b: ChoiceNumber) -> Bool {
+  opaque
+
   @choices.get(a) is some(one)
     and @choices.get(b) is some(other)
     and one.repair == other.repair

@@ -123,4 +123,56 @@ pub proof fn the_workshop_reads_what_was_typed(shop: Catalog, typed: Encode, rep
       and order.repairs_on(:right).has(repair)
         == (mentions(shop, typed.right, repair) or mentions(shop, typed.both, repair))
   }
+
+  if encode(shop, typed) returns line
+      and line.strip_suffix("\n") is some(code)
+      and ticket.decode(code) returns order {
+    prove is_clear(shop, typed) and is_code_for(shop, typed, line)
+    both = requests_in(typed.both)
+    clear_requests_make_sense(
+      shop,
+      requests_in(typed.left) + both,
+      typed.undecided,
+      order.repairs_on(:left),
+    )
+    clear_requests_make_sense(
+      shop,
+      requests_in(typed.right) + both,
+      typed.undecided,
+      order.repairs_on(:right),
+    )
+    prove is_readable(shop, code)
+  }
+}
+
+// What the counter lets through for a shoe is never turned away by the workshop.
+proof fn clear_requests_make_sense(
+  shop: Catalog,
+  requests: [Request],
+  undecided: Bool,
+  numbers: [RepairNumber],
+) {
+  require counter.are_clear(shop, requests, undecided)
+  require every number: RepairNumber {
+    numbers.has(number) == counter.is_named(shop, requests, number)
+  }
+
+  claim workshop.is_coherent(shop, numbers)
+
+  prove every number in numbers {
+    shop.repair(number) is not none
+      or (shop.choices.get(number) is some(choice) and numbers.has(choice.repair))
+  } by {
+    if requests.first_where(request => request.names(shop, number)) is some(request) {
+      prove shop.number_of(request.repair) is some(own) and request.names(shop, own)
+    }
+  }
+
+  prove every a in numbers {
+    every b in numbers {
+      if shop.is_same_question(a, b) { a == b }
+    }
+  } by {
+    counter.a_question_has_one_answer(shop, requests, undecided, a, b)
+  }
 }

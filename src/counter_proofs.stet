@@ -1,0 +1,50 @@
+// What follows from the counter's rules.
+part of counter
+
+// Rule 6: an order that's accepted never has two answers to one question on a shoe.
+pub proof fn a_question_has_one_answer(
+  shop: Catalog,
+  requests: [Request],
+  undecided: Bool,
+  a: ChoiceNumber,
+  b: ChoiceNumber,
+) {
+  require are_clear(shop, requests, undecided)
+  require is_named(shop, requests, a), is_named(shop, requests, b)
+  claim if shop.is_same_question(a, b) { a == b }
+
+  if shop.is_same_question(a, b)
+      and requests.find_where(request => request.names(shop, a)) is some(i)
+      and requests.find_where(request => request.names(shop, b)) is some(j) {
+    repair = shop.choices[a].repair
+    prove shop.number_of(requests[i].repair) == repair
+    prove shop.number_of(requests[j].repair) == repair
+    prove i == j
+    names = requests[i].choices
+    prove are_answers(shop, repair, names)
+    prove any name in names { shop.choice_number(repair, name) == a }
+    prove any name in names { shop.choice_number(repair, name) == b }
+    if names.find_where(name => shop.choice_number(repair, name) == a) is some(at_a)
+        and names.find_where(name => shop.choice_number(repair, name) == b) is some(at_b) {
+      if at_a < at_b { answers_differ(shop, repair, names, at_a, at_b, a, b) }
+      if at_b < at_a { answers_differ(shop, repair, names, at_b, at_a, b, a) }
+    }
+  }
+}
+
+proof fn answers_differ(
+  shop: Catalog,
+  repair: RepairNumber,
+  names: [Text],
+  i: Int,
+  j: Int,
+  a: ChoiceNumber,
+  b: ChoiceNumber,
+) {
+  require are_answers(shop, repair, names), 0 <= i < j < names.size
+  require shop.choice_number(repair, names[i]) == a, shop.choice_number(repair, names[j]) == b
+  claim not shop.is_same_question(a, b)
+
+  prove not answer(shop, repair, names[..j], b)
+  prove names[..j][i] == names[i]
+}
