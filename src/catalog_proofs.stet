@@ -164,6 +164,19 @@ spec fn Catalog.answers(self, number: ChoiceNumber, repair: RepairNumber, key: T
     and unicode.name_key(choice.question) == key
 }
 
+pub proof fn more_lines_give_more_choices(
+  before: Catalog,
+  after: Catalog,
+  earlier: [Str],
+  later: [Str],
+) {
+  require before.has_just(earlier), after.has_just(later), adds_only_choices(earlier, later)
+  claim after.extends(before)
+
+  prove every number, repair in before.repairs { after.repairs.get(number) == repair }
+  prove every number, repair in after.repairs { before.repairs.get(number) == repair }
+}
+
 proof fn a_name_has_no_colon(line: Str) {
   claim if split_line(line) is some((_, name, _)) { not name.has(':') }
 }

@@ -150,3 +150,15 @@ pub spec fn ChoiceEntry.clashes_with(self, other: ChoiceEntry) -> Bool {
   @number == other.number
     or (is_same_repair and unicode.name_key(@name) == unicode.name_key(other.name))
 }
+
+// The later list has all the earlier one's lines, and none of its new lines is a repair.
+pub spec fn adds_only_choices(earlier: [Str], later: [Str]) -> Bool {
+  (every line in earlier { later.has(line) })
+    and every line in later { earlier.has(line) or entry_in(unicode.trim(line)) is none }
+}
+
+// It has the same repairs as the earlier catalog, and all of its choices.
+pub spec fn Catalog.extends(self, earlier: Catalog) -> Bool {
+  (every number: RepairNumber { @repair(number) == earlier.repair(number) })
+    and every number, choice in earlier.choices { @choices.get(number) == choice }
+}

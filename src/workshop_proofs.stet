@@ -69,6 +69,25 @@ proof fn answers_are_the_shoes(
   }
 }
 
+proof fn a_shoe_reads_as_before(before: Catalog, after: Catalog, numbers: [RepairNumber]) {
+  require after.extends(before), is_coherent(before, numbers)
+  claim is_coherent(after, numbers)
+  claim repairs_among(after, numbers) == repairs_among(before, numbers)
+
+  prove every number in numbers { after.choices.get(number) == before.choices.get(number) }
+  prove every a in numbers {
+    every b in numbers {
+      after.is_same_question(a, b) == before.is_same_question(a, b)
+    }
+  }
+
+  filter_same(
+    numbers,
+    number => after.repair(number) is not none,
+    number => before.repair(number) is not none,
+  )
+}
+
 // Joins lines into text, with a line break after each.
 spec fn ended(lines: [[u8]]) -> [u8] { lines.flat_map(line => line + ['\n']) }
 

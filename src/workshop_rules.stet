@@ -95,3 +95,34 @@ pub spec fn are_lines(tasks: [Task]) -> Bool {
     }
   }
 }
+
+// Rule 7: if a list gains lines for choices, anywhere, a ticket that could be read still can, and
+// shows the same repairs on each shoe.
+pub proof fn adding_choices_keeps_the_repairs(earlier: Str, later: Str, code: Str) {
+  require catalog.adds_only_choices(catalog.lines_of(earlier), catalog.lines_of(later))
+  claim if catalog.parse(earlier) returns old_shop
+      and catalog.parse(later) returns new_shop
+      and work_for(old_shop, code) returns was {
+    work_for(new_shop, code) returns now
+      and have_same_repairs(was.left, now.left)
+      and have_same_repairs(was.right, now.right)
+  }
+
+  if catalog.parse(earlier) returns old_shop
+      and catalog.parse(later) returns new_shop
+      and work_for(old_shop, code) succeeds
+      and ticket.decode(code) returns order {
+    catalog.more_lines_give_more_choices(
+      old_shop,
+      new_shop,
+      catalog.lines_of(earlier),
+      catalog.lines_of(later),
+    )
+    a_shoe_reads_as_before(old_shop, new_shop, order.repairs_on(:left))
+    a_shoe_reads_as_before(old_shop, new_shop, order.repairs_on(:right))
+  }
+}
+
+pub spec fn have_same_repairs(a: [Task], b: [Task]) -> Bool {
+  a.size == b.size and every i in 0..a.size { a[i].description == b[i].description }
+}
