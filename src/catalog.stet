@@ -205,6 +205,16 @@ fn Catalog.add(edit self, number: RepairNumber, take repair: Repair) {
 pub fn Catalog.number_of(self, name: Str) -> RepairNumber? {
   // A name is found exactly when a repair has it, and it leads to that repair.
   claim every number: RepairNumber { (result == number) == @is_called(number, name) }
+  claim result == @repair_called(name)
+
+  @by_name.get(unicode.name_key(name))
+}
+
+// Rules use this and not `number_of`, since a proof can't suppose that code in a rule returns.
+pub spec fn Catalog.repair_called(self, name: Str) -> RepairNumber? {
+  opaque
+
+  claim every number: RepairNumber { (result == number) == @is_called(number, name) }
 
   @by_name.get(unicode.name_key(name))
 }

@@ -64,6 +64,14 @@ fn Catalog.add_choice(edit self, take line: ChoiceLine) {
 
 // Ignores case, and spaces around the name.
 pub fn Catalog.choice_number(self, repair: RepairNumber, name: Str) -> ChoiceNumber? {
+  claim result == @choice_called(repair, name)
+
+  @by_choice_name.get((repair, unicode.name_key(name)))
+}
+
+pub spec fn Catalog.choice_called(self, repair: RepairNumber, name: Str) -> ChoiceNumber? {
+  opaque
+
   // A name is found exactly when one of that repair's choices has it, and it leads to that choice.
   claim every number: ChoiceNumber {
     (result == number)

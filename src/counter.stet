@@ -78,7 +78,7 @@ fn numbers_of(
     }
 
     invariant every number: RepairNumber {
-      seen.has(number) == any done in requests[..at] { shop.number_of(done.repair) == number }
+      seen.has(number) == any done in requests[..at] { shop.repair_called(done.repair) == number }
     }
 
     prove if are_clear(shop, requests, undecided) { request.is_clear(shop, undecided) }
@@ -95,13 +95,13 @@ fn numbers_of(
 }
 
 fn repair_of(shop: Catalog, request: Request) -> RepairNumber {
-  claim if succeeds { shop.number_of(request.repair) == result }
+  claim if succeeds { shop.repair_called(request.repair) == result }
   claim if fails { not request.is_clear(shop, true) }
 
   prove if shop.choices.is_empty()
       and request.choices.size > 0
-      and shop.number_of(request.repair) is some(repair) {
-    shop.choice_number(repair, request.choices[0]) is none
+      and shop.repair_called(request.repair) is some(repair) {
+    shop.choice_called(repair, request.choices[0]) is none
   }
 
   // To a shop that has no choices, a colon is just part of a wrong name.
@@ -124,13 +124,13 @@ fn choices_of(
       and (undecided or answer_all(shop, repair, request.choices)))
   claim if succeeds {
     result.size == request.choices.size
-      and every i, name in request.choices { shop.choice_number(repair, name) == result[i] }
+      and every i, name in request.choices { shop.choice_called(repair, name) == result[i] }
   }
 
   var numbers = List<ChoiceNumber>(), answered = Set<QuestionKey>()
   for at, name in request.choices {
     invariant numbers.size == at
-      and every i in 0..at { shop.choice_number(repair, request.choices[i]) == numbers[i] }
+      and every i in 0..at { shop.choice_called(repair, request.choices[i]) == numbers[i] }
     invariant are_answers(shop, repair, request.choices[..at])
     invariant every number, choice in shop.choices {
       answered.has((choice.repair, unicode.name_key(choice.question)))

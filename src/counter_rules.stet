@@ -9,8 +9,8 @@ pub spec fn is_named(shop: Catalog, requests: [Request], number: RepairNumber) -
 pub spec fn Request.names(self, shop: Catalog, number: RepairNumber) -> Bool {
   opaque
 
-  repair = shop.number_of(@repair) else return false
-  number == repair or any name in @choices { shop.choice_number(repair, name) == number }
+  repair = shop.repair_called(@repair) else return false
+  number == repair or any name in @choices { shop.choice_called(repair, name) == number }
 }
 
 // Each request is clear by itself, and no two are for the same repair.
@@ -19,13 +19,13 @@ pub spec fn are_clear(shop: Catalog, requests: [Request], undecided: Bool) -> Bo
 
   every i, request in requests {
     request.is_clear(shop, undecided) and every earlier in 0..i {
-      shop.number_of(requests[earlier].repair) != shop.number_of(request.repair)
+      shop.repair_called(requests[earlier].repair) != shop.repair_called(request.repair)
     }
   }
 }
 
 pub spec fn Request.is_clear(self, shop: Catalog, undecided: Bool) -> Bool {
-  repair = shop.number_of(@repair) else return false
+  repair = shop.repair_called(@repair) else return false
   are_answers(shop, repair, @choices) and (undecided or answer_all(shop, repair, @choices))
 }
 
@@ -34,7 +34,7 @@ pub spec fn are_answers(shop: Catalog, repair: RepairNumber, names: [Text]) -> B
   opaque
 
   every i, name in names {
-    shop.choice_number(repair, name) is some(number)
+    shop.choice_called(repair, name) is some(number)
       and not answer(shop, repair, names[..i], number)
   }
 }
@@ -54,6 +54,6 @@ pub spec fn answer(
   choice: ChoiceNumber,
 ) -> Bool {
   any name in names {
-    shop.choice_number(repair, name) is some(given) and shop.is_same_question(given, choice)
+    shop.choice_called(repair, name) is some(given) and shop.is_same_question(given, choice)
   }
 }

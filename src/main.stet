@@ -1,5 +1,5 @@
 // repair-ticket: reads the command line and the shop's list, and prints the answer or what's wrong.
-part main_rules
+part main_rules, main_proofs
 
 import cli
 import io

@@ -145,34 +145,71 @@ pub proof fn the_workshop_reads_what_was_typed(shop: Catalog, typed: Encode, rep
   }
 }
 
-// What the counter lets through for a shoe is never turned away by the workshop.
-proof fn clear_requests_make_sense(
+// Rule 4: a code that's accepted is the one that the counter writes, with `--undecided`, when it's
+// asked for the repairs and choices in that code.
+pub proof fn an_accepted_code_would_be_written(
   shop: Catalog,
-  requests: [Request],
-  undecided: Bool,
-  numbers: [RepairNumber],
+  code: Str,
+  left: [Request],
+  right: [Request],
 ) {
-  require counter.are_clear(shop, requests, undecided)
-  require every number: RepairNumber {
-    numbers.has(number) == counter.is_named(shop, requests, number)
+  claim if decode(shop, code) succeeds
+      and ticket.decode(code) returns order
+      and ask_for(shop, left, order.repairs_on(:left))
+      and ask_for(shop, right, order.repairs_on(:right)) {
+    counter.code_for(shop, left, right, true) returns written
+      and written.bytes == code.bytes.map(character => character.upper_ascii())
   }
 
-  claim workshop.is_coherent(shop, numbers)
-
-  prove every number in numbers {
-    shop.repair(number) is not none
-      or (shop.choices.get(number) is some(choice) and numbers.has(choice.repair))
-  } by {
-    if requests.first_where(request => request.names(shop, number)) is some(request) {
-      prove shop.number_of(request.repair) is some(own) and request.names(shop, own)
+  if decode(shop, code) succeeds
+      and ticket.decode(code) returns order
+      and ask_for(shop, left, order.repairs_on(:left))
+      and ask_for(shop, right, order.repairs_on(:right)) {
+    prove is_readable(shop, code)
+    sense_makes_clear_requests(shop, left, order.repairs_on(:left))
+    sense_makes_clear_requests(shop, right, order.repairs_on(:right))
+    prove order.repairs_on(:left).has(order.jobs[0].repair)
+      or order.repairs_on(:right).has(order.jobs[0].repair)
+    prove left.size + right.size > 0
+    if counter.code_for(shop, left, right, true) returns written
+        and ticket.decode(written) returns same {
+      order.is_settled_by_its_repairs(same)
+      prove ticket.spells(written, ticket.symbols_for(order))
     }
   }
+}
 
-  prove every a in numbers {
-    every b in numbers {
-      if shop.is_same_question(a, b) { a == b }
+// There's a request for each repair among the numbers, by its name in the list, with the names of
+// its choices among them.
+spec fn ask_for(shop: Catalog, requests: [Request], numbers: [RepairNumber]) -> Bool {
+  opaque
+
+  repairs = workshop.repairs_among(shop, numbers)
+  requests.size == repairs.size
+    and every i, number in repairs { asks_for(shop, requests[i], number, numbers) }
+}
+
+spec fn asks_for(
+  shop: Catalog,
+  request: Request,
+  repair: RepairNumber,
+  numbers: [RepairNumber],
+) -> Bool {
+  opaque
+
+  made = choices_for(shop, repair, numbers)
+  shop.repair(repair) is some(listed)
+    and request.repair == listed.name
+    and request.choices.size == made.size
+    and every i, number in made {
+      shop.choices.get(number) is some(choice) and request.choices[i] == choice.name
     }
-  } by {
-    counter.a_question_has_one_answer(shop, requests, undecided, a, b)
-  }
+}
+
+spec fn choices_for(
+  shop: Catalog,
+  repair: RepairNumber,
+  numbers: [RepairNumber],
+) -> [RepairNumber] {
+  numbers.filter(number => shop.choices.get(number) is some(choice) and choice.repair == repair)
 }

@@ -66,3 +66,25 @@ pub spec fn Order.asks_for(self, repair: RepairNumber, shoe: Shoe) -> Bool {
     job.repair == repair and (job.shoes == just_that_shoe or job.shoes is :both)
   }
 }
+
+// Two orders are the same if they ask for the same repairs on each shoe.
+pub proof fn Order.is_settled_by_its_repairs(self, other: Order) {
+  require every repair: RepairNumber {
+    @asks_for(repair, :left) == other.asks_for(repair, :left)
+      and @asks_for(repair, :right) == other.asks_for(repair, :right)
+  }
+
+  claim self == other
+
+  prove every job in @jobs { other.jobs.has(job) } by {
+    prove @asks_for(job.repair, :left) == (job.shoes is not :right)
+    prove @asks_for(job.repair, :right) == (job.shoes is not :left)
+  }
+
+  prove every job in other.jobs { @jobs.has(job) } by {
+    prove other.asks_for(job.repair, :left) == (job.shoes is not :right)
+    prove other.asks_for(job.repair, :right) == (job.shoes is not :left)
+  }
+
+  same_members_sorted(@jobs, other.jobs, (a, b) => a.repair < b.repair)
+}
