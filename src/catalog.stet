@@ -136,6 +136,9 @@ pub fn parse(text: Str) -> Catalog {
       prove not is_sound(lines, index)
       fail InvalidList.bad_line(index + 1, problem)
     }
+
+    // The line was added, so it keeps the rules.
+    prove is_sound(lines, index)
   }
 
   if catalog.repairs.is_empty() { fail InvalidList.no_repairs }

@@ -79,9 +79,6 @@ spec fn Catalog.adds_choice_to(self, before: Catalog, line: ChoiceLine) -> Bool 
 proof fn skipping_keeps_up(catalog: Catalog, lines: [Str], at: Int) {
   require 0 <= at < lines.size, catalog.has_just(lines[..at]), is_skipped(lines[at])
   claim catalog.has_just(lines[..at + 1]) and is_sound(lines, at)
-
-  prove entry_in(unicode.trim(lines[at])) is none
-  prove choice_in(unicode.trim(lines[at])) is none
 }
 
 proof fn adding_a_repair_keeps_up(

@@ -98,12 +98,6 @@ fn repair_of(shop: Catalog, request: Request) -> RepairNumber {
   claim if succeeds { shop.repair_called(request.repair) == result }
   claim if fails { not request.is_clear(shop, true) }
 
-  prove if shop.choices.is_empty()
-      and request.choices.size > 0
-      and shop.repair_called(request.repair) is some(repair) {
-    shop.choice_called(repair, request.choices[0]) is none
-  }
-
   // To a shop that has no choices, a colon is just part of a wrong name.
   if shop.choices.is_empty() and not request.choices.is_empty() {
     fail OrderProblem.unknown_name("{request.repair}:{request.choices.join(":")}")

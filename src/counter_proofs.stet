@@ -19,13 +19,11 @@ pub proof fn a_question_has_one_answer(
     repair = shop.choices[a].repair
     prove shop.repair_called(requests[i].repair) == repair
     prove shop.repair_called(requests[j].repair) == repair
-    prove i == j
     names = requests[i].choices
     prove are_answers(shop, repair, names)
-    prove any name in names { shop.choice_called(repair, name) == a }
-    prove any name in names { shop.choice_called(repair, name) == b }
     if names.find_where(name => shop.choice_called(repair, name) == a) is some(at_a)
         and names.find_where(name => shop.choice_called(repair, name) == b) is some(at_b) {
+      // Whichever was typed first, the other would have been refused.
       if at_a < at_b { answers_differ(shop, repair, names, at_a, at_b, a, b) }
       if at_b < at_a { answers_differ(shop, repair, names, at_b, at_a, b, a) }
     }
@@ -44,7 +42,4 @@ proof fn answers_differ(
   require are_answers(shop, repair, names), 0 <= i < j < names.size
   require shop.choice_called(repair, names[i]) == a, shop.choice_called(repair, names[j]) == b
   claim not shop.is_same_question(a, b)
-
-  prove not answer(shop, repair, names[..j], b)
-  prove names[..j][i] == names[i]
 }

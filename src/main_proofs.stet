@@ -15,15 +15,6 @@ proof fn clear_requests_make_sense(
 
   claim workshop.is_coherent(shop, numbers)
 
-  prove every number in numbers {
-    shop.repair(number) is not none
-      or (shop.choices.get(number) is some(choice) and numbers.has(choice.repair))
-  } by {
-    if requests.first_where(request => request.names(shop, number)) is some(request) {
-      prove shop.repair_called(request.repair) is some(own) and request.names(shop, own)
-    }
-  }
-
   prove every a in numbers {
     every b in numbers {
       if shop.is_same_question(a, b) { a == b }
@@ -48,7 +39,6 @@ proof fn sense_makes_clear_requests(shop: Catalog, requests: [Request], numbers:
     every j in 0..i { repairs[j] < repair }
   }
 
-  prove every i, request in requests { asks_for(shop, request, repairs[i], numbers) }
   prove every i, request in requests {
     shop.repair_called(request.repair) == repairs[i]
       and request.is_clear(shop, true)
@@ -82,20 +72,8 @@ proof fn sense_makes_a_clear_request(
   }
 
   made = choices_for(shop, repair, numbers)
-  prove shop.repair_called(request.repair) == repair
-  prove request.choices.size == made.size
   prove every i, name in request.choices { shop.choice_called(repair, name) == made[i] }
   prove every i, number in made {
     every j in 0..i { made[j] < number }
   }
-
-  prove every i, number in made {
-    every j in 0..i { not shop.is_same_question(made[j], number) }
-  }
-
-  prove every i, number in made {
-    not counter.answer(shop, repair, request.choices[..i], number)
-  }
-
-  prove counter.are_answers(shop, repair, request.choices)
 }

@@ -165,7 +165,6 @@ pub proof fn an_accepted_code_would_be_written(
       and ticket.decode(code) returns order
       and ask_for(shop, left, order.repairs_on(:left))
       and ask_for(shop, right, order.repairs_on(:right)) {
-    prove is_readable(shop, code)
     sense_makes_clear_requests(shop, left, order.repairs_on(:left))
     sense_makes_clear_requests(shop, right, order.repairs_on(:right))
     prove order.repairs_on(:left).has(order.jobs[0].repair)

@@ -76,6 +76,7 @@ pub proof fn Order.is_settled_by_its_repairs(self, other: Order) {
 
   claim self == other
 
+  // What's asked for on the two shoes settles a job's `shoes`, so each order has the other's jobs.
   prove every job in @jobs { other.jobs.has(job) } by {
     prove @asks_for(job.repair, :left) == (job.shoes is not :right)
     prove @asks_for(job.repair, :right) == (job.shoes is not :left)

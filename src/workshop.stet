@@ -65,8 +65,6 @@ fn tasks_for(shop: Catalog, numbers: [RepairNumber]) -> List<Task> {
       tasks[i].is_for(shop, done, numbers)
     }
 
-    invariant are_lines(tasks)
-
     repair = shop.repair(number) else continue
     task = Task { description: repair.description, answers: answers_for(shop, number, chosen) }
     proof answers_are_the_shoes(shop, numbers, chosen, number, task)

@@ -61,25 +61,12 @@ proof fn answers_are_the_shoes(
   require shop.repair(number) is some(repair) and task.description == repair.description
   claim task.is_for(shop, number, numbers)
   claim are_lines([task])
-
-  prove every answer in task.answers {
-    every first: ChoiceNumber {
-      if answer.is_from(chosen, shop, first) { answer.is_for(shop, first, numbers) }
-    }
-  }
 }
 
 proof fn a_shoe_reads_as_before(before: Catalog, after: Catalog, numbers: [RepairNumber]) {
   require after.extends(before), is_coherent(before, numbers)
   claim is_coherent(after, numbers)
   claim repairs_among(after, numbers) == repairs_among(before, numbers)
-
-  prove every number in numbers { after.choices.get(number) == before.choices.get(number) }
-  prove every a in numbers {
-    every b in numbers {
-      after.is_same_question(a, b) == before.is_same_question(a, b)
-    }
-  }
 
   filter_same(
     numbers,
