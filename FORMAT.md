@@ -16,6 +16,9 @@ its capital. Any other character, even a space or a hyphen, makes a code invalid
 Each repair in the shop's list has a number, from 1 to 2^63 - 1. An order is one or more different
 repairs, each for the left shoe (`shoes` = 0), the right shoe (1) or both (2).
 
+A choice has a number too, which no repair or other choice shares. The body holds it for each shoe
+that it was made for, just as if it were a repair, so in this section "repair" covers both.
+
 Take the repairs in ascending order of number. For each one:
 
 1. Let `gap` be how many numbers were skipped: `number - previous - 1`, where `previous` is the
@@ -40,7 +43,8 @@ A code is rejected unless all of these hold. Nothing is ever corrected.
 1. Every character is in the alphabet, and there are at least three.
 2. The last two are the check characters of the rest.
 3. The rest is the body of an order.
-4. Every repair in that order is in the shop's list.
+4. Every number in that order is a repair or a choice in the shop's list.
+5. On each shoe, every choice has its repair, and no two choices answer the same question.
 
 ## Why slips are caught
 The weighted check multiplies each value by a power of 5. Since 23 is prime, a product is a multiple
@@ -103,3 +107,6 @@ to 5, 3 and 16. The values 0, 1, 1, 2, 16 are written **`2334N`**.
 
 Repair 40 alone, on both shoes, has a gap of 39. `prefix(6)` is 18, 18, and the last value is
 3 × 3 + 2 = 11. The checks are 1 and 9, so the code is **`RRH3D`**.
+
+A new sole (2) in rubber (choice 16) on the left has gaps of 1 and 13, so the body's values are 3,
+and then 19, 3. The checks are 2 and 22, so the code is **`5T54X`**.

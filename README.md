@@ -1,8 +1,8 @@
 # repair-ticket
 
-Packs the repairs for a left and a right shoe into a short code for the paper ticket, and turns a
-typed code back into plain words. A code with one wrong character, or with two neighbors swapped, is
-always rejected. [FORMAT.md](FORMAT.md) specifies the code.
+Packs the repairs for a left and a right shoe, and the customer's choices for them, into a short code
+for the paper ticket, and turns a typed code back into plain words. A code with one wrong character,
+or with two neighbors swapped, is always rejected. [FORMAT.md](FORMAT.md) specifies the code.
 
 ## Using it
 Build it with `stet build -o tmp/repair-ticket`, and put that file on your PATH. Then, in this folder:
@@ -35,15 +35,65 @@ clerk to type and, after a colon, the words for the workshop to read:
     1 heel: new heel
     2 sole: new sole
 
-You can add, reorder and reword lines while tickets are out. **Never renumber a repair, or reuse an
-old number,** since earlier tickets would then read as the wrong repair. For the same reason, the
-counter and the workshop have to use the same numbers.
+You can add, reorder and reword lines while tickets are out. **Never renumber a repair or a choice,
+or reuse an old number,** since earlier tickets would then read as the wrong repair or choice. That
+includes giving a choice's number to another repair or question. For the same reason, the counter
+and the workshop have to use the same numbers.
+
+## Choices
+A repair may have any number of questions for the customer. Each answer gets a line of the form
+`choice NUMBER REPAIR, QUESTION: NAME`, anywhere below its repair's line:
+
+    2 sole: new sole
+    choice 15 sole, material: leather
+    choice 16 sole, material: rubber
+    choice 17 sole, color: black
+
+No two repairs or choices share a number, and one repair's choices all have different names, even
+across questions. Case, and spaces around a name or a question, don't matter. `list` shows each
+choice under its repair.
+
+In an order, choices follow their repair after colons, in any order. With the second sample list,
+[repairs-with-choices.txt](repairs-with-choices.txt):
+
+    $ repair-ticket -f repairs-with-choices.txt encode --both sole:rubber:black --left heel
+    24T747K
+
+    $ repair-ticket -f repairs-with-choices.txt decode 24T747K
+    Left shoe:
+      - new heel
+      - new sole
+          material: rubber
+          color: black
+    Right shoe:
+      - new sole
+          material: rubber
+          color: black
+
+Each question takes one answer on each shoe. An order that leaves one out is refused, unless you
+give `--undecided`:
+
+    $ repair-ticket -f repairs-with-choices.txt encode --left sole:rubber
+    repair-ticket: "sole" on the left shoe needs an answer for "color": black, natural
+
+    $ repair-ticket -f repairs-with-choices.txt encode --undecided --left sole:rubber
+    5T54X
+
+    $ repair-ticket -f repairs-with-choices.txt decode 5T54X
+    Left shoe:
+      - new sole
+          material: rubber
+          color (not given)
+    Right shoe: no repairs
+
+A ticket from before the shop added a question reads the same way, with `(not given)`.
 
 ## Slips that can get through
-**A dropped or an extra character isn't always caught,** and the code then reads as another order.
-`R22R2` is glue and an insole on the left, but copied as `R2R2` it's glue alone.
+**A dropped or an extra character isn't always caught,** and the code then reads as another order,
+with other repairs or choices. `R22R2` is glue and an insole on the left, but copied as `R2R2` it's
+glue alone.
 
-With the sample list, over all orders of up to four repairs, about one dropped character in 241 gets
+With repairs.txt, over all orders of up to four repairs, about one dropped character in 241 gets
 through. So does one doubled character in 350, and one extra character of any kind in 986. The weak
 spot is the character `2`: of the 2s that are dropped before the last two characters, one in 18
 gets through. So count a code's characters when you copy it, and its 2s above all.
@@ -51,22 +101,31 @@ gets through. So count a code's characters when you copy it, and its 2s above al
 
 ## What's proved, and what's tested
 Proved, for lists, orders and codes of any length:
-- The code that `encode` prints is in capitals, and holds just the repairs that were named: those
-  after `--left` and `--both` for the left shoe, and after `--right` and `--both` for the right.
+- The code that `encode` prints is in capitals, and holds just the repairs and choices that were
+  named: those after `--left` and `--both` for the left shoe, and after `--right` and `--both` for
+  the right.
 - With the same list, `decode` accepts that code. It prints each shoe's repairs under that shoe's
   heading, each once and on a line of its own, by ascending number.
+- Under each repair, each of its questions gets one line, ordered by its lowest choice number and
+  spelled as on that choice's line. The line has the choice that the code holds for that shoe, and
+  says `(not given)` only if it holds none.
+- If a list gains choices, a code that could be read still can, and shows the same repairs on each
+  shoe.
 - A code with one wrong character, or with two different neighboring characters swapped, is
   rejected, check characters included. So is one with two wrong characters, if it has at most 24. A
   small letter counts as its capital.
 - A character that's dropped or added before the check characters is caught, unless it's a `2` at a
   place where FORMAT.md's weighted check is 0.
-- The only codes that are accepted are those that the program would write, and their alphabet,
-  packing and check characters are as FORMAT.md defines them.
-- The repairs are just those on the list's lines, each with its line's number, name and description,
+- The only codes that are accepted are those that `encode --undecided` would write, given the listed
+  names of their repairs and choices. Their alphabet, packing and check characters are as FORMAT.md
+  defines them.
+- The repairs and choices are just those on the list's lines, each with its line's number and words,
   and every listed name is found. A list that could be read is refused exactly when it has no
-  repairs, or has a line that isn't in the form above or breaks a rule in NOTES.md.
-- An order is refused exactly when it's empty, or a name isn't listed or is repeated for one shoe. A
-  valid code is rejected exactly when one of its repairs isn't listed.
+  repairs, or has a line that isn't in a form above or breaks a rule here or in NOTES.md.
+- An order is refused exactly when it's empty, a repair isn't listed or is repeated for one shoe, a
+  choice isn't its repair's, or a question has two answers on a shoe or, without `--undecided`, none.
+- A valid code is rejected exactly when one of its numbers isn't listed, or a shoe has a choice
+  without its repair or two answers to one question.
 - Unless help was asked for, nothing but the answer goes to standard output, so a rejected code
   prints nothing there. The exit code is 0 only if the answer or the help was written, and is
   otherwise as described above.
@@ -77,10 +136,13 @@ library has read it. They also take the library's word for which names differ on
 characters are spaces, and which are unsafe to print.
 
 Only tested:
-- That `--left`, `-l` and the other spellings fill in the right options, and that the list is
-  `repairs.txt` by default.
-- That names match whatever their case and the spaces around them.
-- The error messages: that they give the right reason, and never suggest what a code meant.
+- That `--left`, `-l`, `--undecided` and the other spellings fill in the right options, and that the
+  list is `repairs.txt` by default.
+- That names and questions match whatever their case and the spaces around them.
+- That the names for any accepted code can be typed, with commas and colons between them. The proof
+  that `encode` would write it starts from the separate names.
+- The error messages: that they give the right reason, list an unanswered question's choices, and
+  never suggest what a code meant.
 - What `list` and the help print.
 - That the time to encode an order grows only as fast as the order does.
 - How often a dropped or an extra character gets through. `test/dropped_and_extra.stet` counts every

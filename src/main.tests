@@ -277,6 +277,26 @@ test "the examples in README.md hold for the sample list" with scenarios {
   })
 }
 
+const sample_list_with_choices: [u8] = embed "../repairs-with-choices.txt"
+
+test "the examples in README.md hold for the sample list with choices" with scenarios {
+  list = "-f repairs-with-choices.txt"
+  sole = "  - new sole\n      material: rubber\n"
+  in_shop(() => {
+    write_file("repairs-with-choices.txt", sample_list_with_choices)
+    expect run_command("{list} encode --both sole:rubber:black --left heel") == printed("24T747K\n")
+    expect run_command("{list} decode 24T747K") == printed(
+      "Left shoe:\n  - new heel\n{sole}      color: black\nRight shoe:\n{sole}      color: black\n"
+    )
+
+    expect run_command("{list} encode --left sole:rubber")
+      == failed(1, "\"sole\" on the left shoe needs an answer for \"color\": black, natural")
+    expect run_command("{list} encode --undecided --left sole:rubber") == printed("5T54X\n")
+    expect run_command("{list} decode 5T54X")
+      == printed("Left shoe:\n{sole}      color (not given)\nRight shoe: no repairs\n")
+  })
+}
+
 // The choices are out of order, one is numbered below its repair, and "color" has two spellings.
 const list_with_choices = """
   1 heel: new heel
