@@ -14,6 +14,9 @@ None.
 6. Every choice reads back on the repair and the shoe that it was given for. The workshop is never
    shown a choice that wasn't made, or two answers to one question.
 7. Adding choices to a list never changes which repairs an earlier ticket shows.
+8. `decode --together` accepts just the codes that `decode` accepts without it.
+9. With `--together`, no repair is lost or added: a shoe gets just what's under `Both shoes:` and
+   under its own heading.
 
 ## Other rules
 - A name is typed in full. Its case, and spaces around it, don't matter. But `I` is always the
@@ -26,6 +29,9 @@ None.
   right's, and a repair's in the order that `decode` shows them.
 - A decoded order lists each shoe's repairs by ascending number, whatever order they were typed in.
   A shoe with none says "no repairs".
+- With `--together`, a repair goes under `Both shoes:` only if each of its questions has the same
+  answer on both shoes, or has none on either. Otherwise it's shown in full under each shoe, since
+  rule 6 forbids showing one shoe's choice for the other.
 - A code that holds a number that isn't in the list is rejected. The message calls it a repair,
   since a code doesn't say which of its numbers are choices.
 - The list is UTF-8, and has at least one repair. No two repairs share a number, a name or a
