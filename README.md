@@ -88,6 +88,20 @@ give `--undecided`:
 
 A ticket from before the shop added a question reads the same way, with `(not given)`.
 
+## Both shoes together
+`decode --together` shows the work that both shoes get once, and then what's left for each shoe:
+
+    $ repair-ticket -f repairs-with-choices.txt decode --together 24T747K
+    Both shoes:
+      - new sole
+          material: rubber
+          color: black
+    Left shoe:
+      - new heel
+
+A repair whose answers differ between the shoes is shown in full under each shoe. A heading with
+nothing under it is left out, but a shoe that gets no work at all still says `no repairs`.
+
 ## Slips that can get through
 **A dropped or an extra character isn't always caught,** and the code then reads as another order,
 with other repairs or choices. `R22R2` is glue and an insole on the left, but copied as `R2R2` it's

@@ -17,9 +17,9 @@ data Options {
 }
 
 type Command =
-  | encode(Encode)             // print the code for an order
-  | decode(code: cli.AnyText)  // print the order that a code stands for
-  | list                       // show the shop's repairs
+  | encode(Encode)                     // print the code for an order
+  | decode(code: cli.AnyText, Decode)  // print the order that a code stands for
+  | list                               // show the shop's repairs
 
 data Encode {
   // repairs for the left shoe, separated by commas, each as REPAIR or REPAIR:CHOICE:...
@@ -29,11 +29,17 @@ data Encode {
   undecided: Bool,    // allow questions to be left unanswered
 }
 
+data Decode {
+  together: Bool,  // show the work that both shoes get only once
+}
+
 Options is cli.Cli { repairs as "-f --repairs FILE", command as "COMMAND" }
 
 Encode is cli.Cli {
   left as "-l --left NAMES", right as "-r --right NAMES", both as "-b --both NAMES"
 }
+
+Decode is cli.Cli
 
 // Why a run ended without an answer.
 data Failure { exit_code: u8, message: Text }
@@ -101,18 +107,19 @@ fn encode(shop: Catalog, order: Encode) -> Text {
   "{code}\n"
 }
 
-fn decode(shop: Catalog, code: Str) -> Text {
+fn decode(shop: Catalog, code: Str, together: Bool) -> Text {
   claim if succeeds {
-    ticket.decode(code) returns order and shows(shop, order, result)
+    ticket.decode(code) returns order and shows(shop, order, together, result)
   }
 
+  // Rule 8: `together` has no say in which codes are accepted.
   claim succeeds == is_readable(shop, code)
 
   work = workshop.work_for(shop, code) catch problem {
     fail Failure { exit_code: refused_code, message: "code rejected: {problem.message()}" }
   }
 
-  work.in_words()
+  if together { work.in_words_together() } else { work.in_words() }
 }
 
 fn answer_to(shop: Catalog, command: Command) -> Text {
@@ -121,7 +128,7 @@ fn answer_to(shop: Catalog, command: Command) -> Text {
 
   match command {
     :encode(order) => encode(shop, order)
-    :decode(code) => decode(shop, code.text())
+    :decode(code, layout) => decode(shop, code.text(), layout.together)
     :list => shop.listing()
   }
 }

@@ -34,6 +34,7 @@ test "the help needs no list" with scenarios {
       "usage: repair-ticket decode [options] CODE\n"
         + "print the order that a code stands for\n"
         + "  -f, --repairs FILE  the shop's list of repairs (default: repairs.txt)\n"
+        + "  --together          show the work that both shoes get only once\n"
         + "  -h, --help\n"
     )
   })
@@ -289,6 +290,9 @@ test "the examples in README.md hold for the sample list with choices" with scen
       "Left shoe:\n  - new heel\n{sole}      color: black\nRight shoe:\n{sole}      color: black\n"
     )
 
+    expect run_command("{list} decode --together 24T747K")
+      == printed("Both shoes:\n{sole}      color: black\nLeft shoe:\n  - new heel\n")
+
     expect run_command("{list} encode --left sole:rubber")
       == failed(1, "\"sole\" on the left shoe needs an answer for \"color\": black, natural")
     expect run_command("{list} encode --undecided --left sole:rubber") == printed("5T54X\n")
@@ -423,6 +427,79 @@ test "a repair can't have an earlier choice's number" with scenarios {
   })
 }
 
+fn in_ticket_shop(scene: fn()) {
+  list = concat([sample_list_with_choices, "6 polish: clean and polish\n"])
+  in_shop(() => {
+    write_file("repairs.txt", list)
+    scene()
+  })
+}
+
+test "--together shows the work that both shoes get once, and then the rest" with scenarios {
+  sole = "  - new sole\n      material: rubber\n      color: black\n"
+  in_ticket_shop(() => {
+    expect run_command("decode --together 24T747K")
+      == printed("Both shoes:\n{sole}Left shoe:\n  - new heel\n")
+    expect run_command("decode 24T747K")
+      == printed("Left shoe:\n  - new heel\n{sole}Right shoe:\n{sole}")
+    expect run_command("decode --together 4LN5")
+      == printed("Both shoes:\n  - new heel\n  - clean and polish\n")
+    expect run_command("decode 423cr6286vj --together") == printed(
+      "Both shoes:\n  - new heel\n  - clean and polish\n"
+        + "Left shoe:\n  - new sole\n      material: leather\n      color: natural\n"
+        + "Right shoe:\n  - stitching\n  - dye the leather\n      color: dark brown\n"
+    )
+
+    expect run_command("decode --together 73RL4PV") == printed(
+      "Both shoes:\n  - new sole\n      material: leather\n      color (not given)\n"
+        + "  - dye the leather\n      color (not given)\n"
+        + "Right shoe:\n  - stitching\n"
+    )
+  })
+}
+
+test "with --together, a shoe that gets no work still says so" with scenarios {
+  in_ticket_shop(() => {
+    expect run_command("decode --together 3T3KH3") == printed(
+      "Left shoe: no repairs\nRight shoe:\n  - new heel\n  - dye the leather\n      color: black\n"
+    )
+
+    expect run_command("decode --together 227")
+      == printed("Left shoe:\n  - new heel\nRight shoe: no repairs\n")
+  })
+}
+
+test "with --together, a repair whose answers differ stays whole under each shoe" with scenarios {
+  sole = "  - new sole\n      material: rubber\n      color"
+  in_ticket_shop(() => {
+    expect run_command("decode --together {model_code([1, 2, 16, 17], [1, 2, 16, 18])}") == printed(
+      "Both shoes:\n  - new heel\nLeft shoe:\n{sole}: black\nRight shoe:\n{sole}: natural\n"
+    )
+
+    expect run_command("decode --together {model_code([2, 16], [2, 16, 17])}")
+      == printed("Left shoe:\n{sole} (not given)\nRight shoe:\n{sole}: black\n")
+  })
+}
+
+test "with --together, a bad code is rejected for the same reason as without" with scenarios {
+  in_ticket_shop(() => {
+    for (code, reason) in [
+      ("24T477K", "its check characters don't match the rest"),
+      ("4TMKD", "it has a choice without its repair"),
+      ("{model_code([2, 15, 16], [2, 15, 16])}", "it has two answers to one question"),
+      ("{model_code([1, 4], [1, 4])}", "repair 4 isn't in the list"),
+      ("RR2", "it doesn't stand for any order"),
+      ("''", "it's too short"),
+      // The option has no short form, so this is a code.
+      ("-t", "character 1 is never used in a code"),
+    ] {
+      expect run_command("decode {code}") == rejected(reason)
+      expect run_command("decode --together {code}") == rejected(reason)
+      expect run_command("decode {code} --together") == rejected(reason)
+    }
+  })
+}
+
 // A model of choices that's written from the ticket. A choice's name is its number.
 data ModelChoice { number: Int, repair: Int, question: Text }
 data ModelShop { repairs: List<Int>, choices: List<ModelChoice> }
@@ -475,13 +552,13 @@ fn ModelShop.check(self, shop: Catalog, left: [Int], right: [Int]) {
   code = model_code(left, right)
   undecided = Encode { left: @typed(left), right: @typed(right), both: [], undecided: true }
   (some(on_left), some(on_right)) = (@words(left), @words(right)) else {
-    expect decode(shop, code) fails Failure { exit_code: 1, .. }
+    expect decode(shop, code, together: false) fails Failure { exit_code: 1, .. }
     expect encode(shop, undecided) fails Failure { exit_code: 1, .. }
     return
   }
 
   words = "Left shoe:{on_left}\nRight shoe:{on_right}\n"
-  expect decode(shop, code) == words
+  expect decode(shop, code, together: false) == words
   expect encode(shop, undecided) == "{code}\n"
 
   decided = Encode { ..undecided, undecided: false }

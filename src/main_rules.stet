@@ -48,7 +48,7 @@ spec fn has_answer(shop: Catalog, command: Command) -> Bool {
 
   match command {
     :encode(typed) => is_clear(shop, typed)
-    :decode(code) => is_readable(shop, code.text())
+    :decode(code, _) => is_readable(shop, code.text())
     :list => true
   }
 }
@@ -58,7 +58,9 @@ spec fn is_answer(shop: Catalog, command: Command, output: [u8]) -> Bool {
 
   match command {
     :encode(typed) => output.utf8() is some(line) and is_code_for(shop, typed, line)
-    :decode(code) => ticket.decode(code.text()) returns order and shows(shop, order, output)
+    :decode(code, layout) => {
+      ticket.decode(code.text()) returns order and shows(shop, order, layout.together, output)
+    }
     :list => output == shop.listing()
   }
 }
@@ -100,24 +102,30 @@ spec fn is_readable(shop: Catalog, code: Str) -> Bool {
     and workshop.is_coherent(shop, order.repairs_on(:right))
 }
 
-// The output is the left shoe's lines and then the right's, each ending in a line break.
-spec fn shows(shop: Catalog, order: Order, output: [u8]) -> Bool {
+// The output is the lines for the order's work, each ending in a line break.
+spec fn shows(shop: Catalog, order: Order, together: Bool, output: [u8]) -> Bool {
   opaque
 
   any work: workshop.Work {
-    work.is_for(shop, order) and output.parts('\n') == work.lines() + [""]
+    lines = if together { work.lines_together() } else { work.lines() }
+    work.is_for(shop, order) and output.parts('\n') == lines + [""]
   }
 }
 
 // Rules 1 and 6, from the counter to the workshop: the code that's printed for an order is
 // accepted, and what's printed for it has on each shoe just the repairs and choices that were typed
 // for it.
-pub proof fn the_workshop_reads_what_was_typed(shop: Catalog, typed: Encode, repair: RepairNumber) {
+pub proof fn the_workshop_reads_what_was_typed(
+  shop: Catalog,
+  typed: Encode,
+  together: Bool,
+  repair: RepairNumber,
+) {
   claim if encode(shop, typed) returns line {
     line.strip_suffix("\n") is some(code)
       and ticket.decode(code) returns order
-      and decode(shop, code) returns output
-      and shows(shop, order, output)
+      and decode(shop, code, together) returns output
+      and shows(shop, order, together, output)
       and order.repairs_on(:left).has(repair)
         == (mentions(shop, typed.left, repair) or mentions(shop, typed.both, repair))
       and order.repairs_on(:right).has(repair)
@@ -150,10 +158,11 @@ pub proof fn the_workshop_reads_what_was_typed(shop: Catalog, typed: Encode, rep
 pub proof fn an_accepted_code_would_be_written(
   shop: Catalog,
   code: Str,
+  together: Bool,
   left: [Request],
   right: [Request],
 ) {
-  claim if decode(shop, code) succeeds
+  claim if decode(shop, code, together) succeeds
       and ticket.decode(code) returns order
       and ask_for(shop, left, order.repairs_on(:left))
       and ask_for(shop, right, order.repairs_on(:right)) {
@@ -161,7 +170,7 @@ pub proof fn an_accepted_code_would_be_written(
       and written.bytes == code.bytes.map(character => character.upper_ascii())
   }
 
-  if decode(shop, code) succeeds
+  if decode(shop, code, together) succeeds
       and ticket.decode(code) returns order
       and ask_for(shop, left, order.repairs_on(:left))
       and ask_for(shop, right, order.repairs_on(:right)) {

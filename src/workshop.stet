@@ -129,17 +129,36 @@ pub fn Work.in_words(self) -> Text {
 
   proof if are_lines(@left) and are_lines(@right) { lines_read_back(@lines()) }
 
-  shoe_in_words("Left", @left) + shoe_in_words("Right", @right)
+  section_in_words("Left shoe:", @left) + section_in_words("Right shoe:", @right)
 }
 
-fn shoe_in_words(side: Str, tasks: [Task]) -> Text {
-  claim result == ended(section("{side} shoe:", tasks))
+// Shows the tasks that both shoes get once. A task is a repair with all of its answers, so a repair
+// whose answers differ stays under each shoe.
+pub fn Work.in_words_together(self) -> Text {
+  claim if are_lines(@left) and are_lines(@right) { result.parts('\n') == @lines_together() + [""] }
 
-  if tasks.is_empty() { return "{side} shoe: no repairs\n" }
+  // A shoe with no work has to say so, and then nothing is shared.
+  if @left.is_empty() or @right.is_empty() { return @in_words() }
 
-  var text = "{side} shoe:\n"
+  on_left = Set.of(@left)
+  on_right = Set.of(@right)
+  section_unless_empty("Both shoes:", @left.filter(task => on_right.has(task)))
+    + section_unless_empty("Left shoe:", @left.filter(task => not on_right.has(task)))
+    + section_unless_empty("Right shoe:", @right.filter(task => not on_left.has(task)))
+}
+
+fn section_unless_empty(heading: Str, tasks: [Task]) -> Text {
+  if tasks.is_empty() { "" } else { section_in_words(heading, tasks) }
+}
+
+fn section_in_words(heading: Str, tasks: [Task]) -> Text {
+  claim result == ended(section(heading, tasks))
+
+  if tasks.is_empty() { return "{heading} no repairs\n" }
+
+  var text = "{heading}\n"
   for at, task in tasks {
-    invariant text == "{side} shoe:\n".bytes + ended(tasks[..at].flat_map(done => done.lines()))
+    invariant text == "{heading}\n".bytes + ended(tasks[..at].flat_map(done => done.lines()))
 
     text.add(task.in_words())
   }

@@ -72,7 +72,24 @@ pub spec fn Work.lines(self) -> [[u8]] {
   section("Left shoe:", @left) + section("Right shoe:", @right)
 }
 
-// The lines that one shoe gets.
+// The lines with `--together`. An order for one shoe has the same lines as without it.
+pub spec fn Work.lines_together(self) -> [[u8]] {
+  if @left.is_empty() or @right.is_empty() { return @lines() }
+  optional_section("Both shoes:", @on_both())
+    + optional_section("Left shoe:", @only_left())
+    + optional_section("Right shoe:", @only_right())
+}
+
+pub spec fn Work.on_both(self) -> [Task] { @left.filter(task => @right.has(task)) }
+pub spec fn Work.only_left(self) -> [Task] { @left.filter(task => not @right.has(task)) }
+pub spec fn Work.only_right(self) -> [Task] { @right.filter(task => not @left.has(task)) }
+
+// A heading with nothing under it is left out.
+pub spec fn optional_section(heading: [u8], tasks: [Task]) -> [[u8]] {
+  if tasks.is_empty() { [] } else { section(heading, tasks) }
+}
+
+// The lines that one heading gets.
 pub spec fn section(heading: [u8], tasks: [Task]) -> [[u8]] {
   if tasks.is_empty() { return [heading + " no repairs"] }
   [heading] + tasks.flat_map(task => task.lines())
