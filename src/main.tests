@@ -481,6 +481,16 @@ test "with --together, a repair whose answers differ stays whole under each shoe
   })
 }
 
+test "--together doesn't depend on which options the clerk used" with scenarios {
+  order =
+    each("-b heel,dye:black", "-l heel,dye:black -r DYE:Black,heel", "-r heel -b dye:black -l heel")
+  in_ticket_shop(() => {
+    code = run_command("encode {order}").stdout
+    expect run_command("decode --together {code.trim()}")
+      == printed("Both shoes:\n  - new heel\n  - dye the leather\n      color: black\n")
+  })
+}
+
 test "with --together, a bad code is rejected for the same reason as without" with scenarios {
   in_ticket_shop(() => {
     for (code, reason) in [
@@ -536,6 +546,24 @@ fn ModelShop.words(self, numbers: [Int]) -> Text? {
   if words.is_empty() { " no repairs" } else { words }
 }
 
+// The repair that a number is, or is a choice for.
+fn ModelShop.owner(self, number: Int) -> Int {
+  @choices.first_where(choice => choice.number == number)?.repair else number
+}
+
+// What `--together` prints. It compares numbers, where the program compares words.
+fn ModelShop.words_together(self, left: [Int], right: [Int]) -> Text? {
+  differing = (left + right).filter(n => left.has(n) != right.has(n)).map(n => @owner(n))
+  both = left.filter(n => not differing.has(@owner(n)))
+  var words = if both.is_empty() { "" } else { "Both shoes:{try @words(both)}\n" }
+  for (side, numbers) in [("Left", left), ("Right", right)] {
+    rest = numbers.filter(n => not both.has(n))
+    if numbers.is_empty() or not rest.is_empty() { words.add("{side} shoe:{try @words(rest)}\n") }
+  }
+
+  words
+}
+
 // Types each choice after its repair. One that has no repair is typed as if it were one.
 fn ModelShop.typed(self, numbers: [Int]) -> List<Text> {
   made = @choices.filter(choice => numbers.has(choice.number))
@@ -553,12 +581,14 @@ fn ModelShop.check(self, shop: Catalog, left: [Int], right: [Int]) {
   undecided = Encode { left: @typed(left), right: @typed(right), both: [], undecided: true }
   (some(on_left), some(on_right)) = (@words(left), @words(right)) else {
     expect decode(shop, code, together: false) fails Failure { exit_code: 1, .. }
+    expect decode(shop, code, together: true) fails Failure { exit_code: 1, .. }
     expect encode(shop, undecided) fails Failure { exit_code: 1, .. }
     return
   }
 
   words = "Left shoe:{on_left}\nRight shoe:{on_right}\n"
   expect decode(shop, code, together: false) == words
+  expect decode(shop, code, together: true) == @words_together(left, right)
   expect encode(shop, undecided) == "{code}\n"
 
   decided = Encode { ..undecided, undecided: false }

@@ -20,5 +20,14 @@ code=$("$PROGRAM" encode $options --right last)
 "$PROGRAM" decode "$code" > out
 cmp expected out
 
+{
+  echo 'Both shoes:'
+  seq 100000 | sed 's/^/  - repair /'
+  echo 'Right shoe:'
+  echo '  - the last repair'
+} > expected
+"$PROGRAM" decode --together "$code" > out
+cmp expected out
+
 "$PROGRAM" list > out
 [ "$(wc -l < out)" -eq 100001 ]

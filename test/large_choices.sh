@@ -15,15 +15,21 @@ options=$(seq 20002 2 100000 | awk '{ printf "%sr%d:red", (NR % 1000 == 1 ? " --
 code=$("$PROGRAM" encode --left "$big" --right big --undecided $options)
 
 others() { seq 20002 2 100000 | awk '{ printf "  - repair %d\n      color: red\n", $1 }'; }
-{
+big_on_left() {
   printf 'Left shoe:\n  - the big repair\n'
   seq 2 20001 | awk '{ printf "      question %d: %x\n", $1, $1 }'
-  others
+}
+big_on_right() {
   printf 'Right shoe:\n  - the big repair\n'
   seq 2 20001 | sed 's/.*/      question & (not given)/'
-  others
-} > expected
+}
+
+{ big_on_left; others; big_on_right; others; } > expected
 "$PROGRAM" decode "$code" > out
+cmp expected out
+
+{ echo 'Both shoes:'; others; big_on_left; big_on_right; } > expected
+"$PROGRAM" decode --together "$code" > out
 cmp expected out
 
 # Without --undecided, every question is checked, down to the last.
