@@ -137,17 +137,32 @@ pub fn Work.in_words(self) -> Text {
 pub fn Work.in_words_together(self) -> Text {
   claim if are_lines(@left) and are_lines(@right) { result.parts('\n') == @lines_together() + [""] }
 
+  proof if are_lines(@left) and are_lines(@right) { @lines_together_read_back() }
+
   // A shoe with no work has to say so, and then nothing is shared.
   if @left.is_empty() or @right.is_empty() { return @in_words() }
 
-  on_left = Set.of(@left)
-  on_right = Set.of(@right)
-  section_unless_empty("Both shoes:", @left.filter(task => on_right.has(task)))
-    + section_unless_empty("Left shoe:", @left.filter(task => not on_right.has(task)))
-    + section_unless_empty("Right shoe:", @right.filter(task => not on_left.has(task)))
+  (both, only_left) = split_by(@left, @right)
+  (_, only_right) = split_by(@right, @left)
+  section_unless_empty("Both shoes:", both)
+    + section_unless_empty("Left shoe:", only_left)
+    + section_unless_empty("Right shoe:", only_right)
+}
+
+// Returns the tasks that the other shoe gets too, and the rest.
+fn split_by(tasks: [Task], other: [Task]) -> (List<Task>, List<Task>) {
+  claim identical(result.0, tasks.filter(task => other.has(task)))
+  claim identical(result.1, tasks.filter(task => not other.has(task)))
+
+  on_other = Set.of(other)
+  proof filter_same(tasks, task => on_other.has(task), task => other.has(task))
+  proof filter_same(tasks, task => not on_other.has(task), task => not other.has(task))
+  (tasks.filter(task => on_other.has(task)), tasks.filter(task => not on_other.has(task)))
 }
 
 fn section_unless_empty(heading: Str, tasks: [Task]) -> Text {
+  claim result == ended(optional_section(heading, tasks))
+
   if tasks.is_empty() { "" } else { section_in_words(heading, tasks) }
 }
 

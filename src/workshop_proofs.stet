@@ -87,3 +87,18 @@ proof fn lines_read_back(lines: [[u8]]) {
     prove ended(lines) == lines[0] + ['\n'] + ended(lines[1..])
   }
 }
+
+proof fn Work.lines_together_read_back(self) {
+  require are_lines(@left), are_lines(@right)
+  claim ended(@lines_together()).parts('\n') == @lines_together() + [""]
+
+  a_section_has_no_breaks("Both shoes:", @on_both())
+  a_section_has_no_breaks("Left shoe:", @only_left())
+  a_section_has_no_breaks("Right shoe:", @only_right())
+  lines_read_back(@lines_together())
+}
+
+proof fn a_section_has_no_breaks(heading: [u8], tasks: [Task]) {
+  require not heading.has('\n'), are_lines(tasks)
+  claim every line in optional_section(heading, tasks) { not line.has('\n') }
+}
