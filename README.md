@@ -118,11 +118,16 @@ Proved, for lists, orders and codes of any length:
 - The code that `encode` prints is in capitals, and holds just the repairs and choices that were
   named: those after `--left` and `--both` for the left shoe, and after `--right` and `--both` for
   the right.
-- With the same list, `decode` accepts that code. It prints each shoe's repairs under that shoe's
-  heading, each once and on a line of its own, by ascending number.
+- With the same list, `decode` accepts that code. Without `--together`, it prints each shoe's
+  repairs under that shoe's heading, each once and on a line of its own, by ascending number.
 - Under each repair, each of its questions gets one line, ordered by its lowest choice number and
   spelled as on that choice's line. The line has the choice that the code holds for that shoe, and
   says `(not given)` only if it holds none.
+- `--together` accepts just the same codes. What it prints under `Both shoes:` and under a shoe's
+  own heading is just that shoe's repairs, each once, with the same lines, and by ascending number
+  under each heading. A repair is under `Both shoes:` exactly when the code has it for both, with the
+  same choices. A heading with nothing under it is left out, except that an order for one shoe
+  prints as it does without the option.
 - If a list gains choices, a code that could be read still can, and shows the same repairs on each
   shoe.
 - A code with one wrong character, or with two different neighboring characters swapped, is
@@ -150,8 +155,8 @@ library has read it. They also take the library's word for which names differ on
 characters are spaces, and which are unsafe to print.
 
 Only tested:
-- That `--left`, `-l`, `--undecided` and the other spellings fill in the right options, and that the
-  list is `repairs.txt` by default.
+- That `--left`, `-l`, `--undecided`, `--together` and the other spellings fill in the right
+  options, and that the list is `repairs.txt` by default.
 - That names and questions match whatever their case and the spaces around them.
 - That the names for any accepted code can be typed, with commas and colons between them. The proof
   that `encode` would write it starts from the separate names.

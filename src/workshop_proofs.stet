@@ -102,3 +102,73 @@ proof fn a_section_has_no_breaks(heading: [u8], tasks: [Task]) {
   require not heading.has('\n'), are_lines(tasks)
   claim every line in optional_section(heading, tasks) { not line.has('\n') }
 }
+
+proof fn no_task_is_repeated(shop: Catalog, numbers: [RepairNumber], tasks: [Task]) {
+  require describes(shop, numbers, tasks)
+  require every i in 1..numbers.size { numbers[i - 1] < numbers[i] }
+  claim every i, task in tasks {
+    every j in 0..i { tasks[j] != task }
+  }
+
+  repairs = repairs_among(shop, numbers)
+  prove every i, repair in repairs {
+    every j in 0..i { repairs[j] < repair }
+  }
+}
+
+proof fn counted_once(tasks: [Task], task: Task) {
+  require every i, each in tasks {
+    every j in 0..i { tasks[j] != each }
+  }
+
+  claim tasks.count_of(task) == Int(tasks.has(task))
+
+  if tasks.size > 0 { counted_once(tasks[..tasks.size - 1], task) }
+}
+
+proof fn same_task_means_same_work(
+  shop: Catalog,
+  repair: RepairNumber,
+  numbers: [RepairNumber],
+  task: Task,
+  other_repair: RepairNumber,
+  other_numbers: [RepairNumber],
+  other_task: Task,
+) {
+  require is_coherent(shop, numbers), task.is_for(shop, repair, numbers)
+  require is_coherent(shop, other_numbers), other_task.is_for(shop, other_repair, other_numbers)
+  claim (task == other_task)
+    == (repair == other_repair and have_same_choices(shop, repair, numbers, other_numbers))
+
+  firsts = shop.questions_of(repair)
+  if repair == other_repair {
+    answers_follow_the_questions(shop, repair, numbers, task, firsts)
+    answers_follow_the_questions(shop, repair, other_numbers, other_task, firsts)
+    prove every i, first in firsts {
+      (task.answers[i] == other_task.answers[i]) == every number, _ in shop.choices {
+        if shop.is_same_question(first, number) { numbers.has(number) == other_numbers.has(number) }
+      }
+    }
+  }
+}
+
+// A repair's questions can be put in order in only one way.
+proof fn answers_follow_the_questions(
+  shop: Catalog,
+  repair: RepairNumber,
+  numbers: [RepairNumber],
+  task: Task,
+  firsts: [ChoiceNumber],
+) {
+  require task.is_for(shop, repair, numbers), shop.are_questions_of(repair, firsts)
+  claim task.answers.size == firsts.size
+    and every i, first in firsts { task.answers[i].is_for(shop, first, numbers) }
+
+  prove every others: List<ChoiceNumber> {
+    if shop.are_questions_of(repair, others) { identical(others, firsts) }
+  } by {
+    if shop.are_questions_of(repair, others) {
+      same_members_sorted(others, firsts, (a, b) => a < b)
+    }
+  }
+}

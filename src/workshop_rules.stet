@@ -143,3 +143,70 @@ pub proof fn adding_choices_keeps_the_repairs(earlier: Str, later: Str, code: St
 pub spec fn have_same_repairs(a: [Task], b: [Task]) -> Bool {
   a.size == b.size and every i in 0..a.size { a[i].description == b[i].description }
 }
+
+// Rule 9: what's under `Both shoes:` and under a shoe's own heading is just that shoe's work, with
+// nothing lost, added or repeated.
+pub proof fn together_keeps_each_shoes_work(shop: Catalog, order: Order, work: Work) {
+  require work.is_for(shop, order)
+  claim is_permutation(work.on_both() + work.only_left(), work.left)
+  claim is_permutation(work.on_both() + work.only_right(), work.right)
+
+  no_task_is_repeated(shop, order.repairs_on(:left), work.left)
+  no_task_is_repeated(shop, order.repairs_on(:right), work.right)
+  permutation_partition(work.left, task => work.right.has(task), task => not work.right.has(task))
+  shown = work.on_both() + work.only_right()
+  prove every i, task in shown {
+    every j in 0..i { shown[j] != task }
+  }
+
+  prove every task in shown + work.right { shown.count_of(task) == work.right.count_of(task) } by {
+    counted_once(shown, task)
+    counted_once(work.right, task)
+  }
+}
+
+// The program compares words, but what counts is the code: one shoe's task is among the other's
+// exactly when the other has that repair too, with the same choices.
+pub proof fn a_task_is_shared_just_if_its_work_is(
+  shop: Catalog,
+  numbers: [RepairNumber],
+  tasks: [Task],
+  other_numbers: [RepairNumber],
+  other_tasks: [Task],
+) {
+  require is_coherent(shop, numbers), describes(shop, numbers, tasks)
+  require is_coherent(shop, other_numbers), describes(shop, other_numbers, other_tasks)
+  claim every i, repair in repairs_among(shop, numbers) {
+    other_tasks.has(tasks[i])
+      == (other_numbers.has(repair) and have_same_choices(shop, repair, numbers, other_numbers))
+  } by {
+    others = repairs_among(shop, other_numbers)
+    prove every j, other in others {
+      (tasks[i] == other_tasks[j])
+        == (repair == other and have_same_choices(shop, repair, numbers, other_numbers))
+    } by {
+      same_task_means_same_work(
+        shop,
+        repair,
+        numbers,
+        tasks[i],
+        other,
+        other_numbers,
+        other_tasks[j],
+      )
+    }
+
+    prove other_numbers.has(repair) == others.has(repair)
+  }
+}
+
+pub spec fn have_same_choices(
+  shop: Catalog,
+  repair: RepairNumber,
+  a: [RepairNumber],
+  b: [RepairNumber],
+) -> Bool {
+  every number, choice in shop.choices {
+    if choice.repair == repair { a.has(number) == b.has(number) }
+  }
+}
