@@ -195,8 +195,6 @@ pub proof fn a_task_is_shared_just_if_its_work_is(
         other_tasks[j],
       )
     }
-
-    prove other_numbers.has(repair) == others.has(repair)
   }
 }
 
