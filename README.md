@@ -125,8 +125,8 @@ Proved, for lists, orders and codes of any length:
   says `(not given)` only if it holds none.
 - `--together` accepts just the same codes. What it prints under `Both shoes:` and under a shoe's
   own heading is just that shoe's repairs, each once, with the same lines, and by ascending number
-  under each heading. A repair is under `Both shoes:` exactly when the code has it for both, with the
-  same choices. A heading with nothing under it is left out, except that an order for one shoe
+  under each heading. A repair is under `Both shoes:` exactly when the code has it for both, with
+  the same choices. A heading with nothing under it is left out, except that an order for one shoe
   prints as it does without the option.
 - If a list gains choices, a code that could be read still can, and shows the same repairs on each
   shoe.
