@@ -114,56 +114,74 @@ gets through. So count a code's characters when you copy it, and its 2s above al
 [FORMAT.md](FORMAT.md#dropped-and-extra-characters) has the reason and the counts.
 
 ## What's proved, and what's tested
-Proved, for lists, orders and codes of any length:
+These are proved, for lists, orders and codes of any length.
+
+Writing a code:
 - The code that `encode` prints is in capitals, and holds just the repairs and choices that were
   named: those after `--left` and `--both` for the left shoe, and after `--right` and `--both` for
-  the right.
-- With the same list, `decode` accepts that code. Without `--together`, it prints each shoe's
-  repairs under that shoe's heading, each once and on a line of its own, by ascending number.
-- Under each repair, each of its questions gets one line, ordered by its lowest choice number and
-  spelled as on that choice's line. The line has the choice that the code holds for that shoe, and
-  says `(not given)` only if it holds none.
-- `--together` accepts just the same codes. What it prints under `Both shoes:` and under a shoe's
-  own heading is just that shoe's repairs, each once, with the same lines, and by ascending number
-  under each heading. A repair is under `Both shoes:` exactly when the code has it for both, with
-  the same choices. A heading with nothing under it is left out, except that an order for one shoe
-  prints as it does without the option.
-- If a list gains choices, a code that could be read still can, and shows the same repairs on each
-  shoe.
-- A code with one wrong character, or with two different neighboring characters swapped, is
-  rejected, check characters included. So is one with two wrong characters, if it has at most 24. A
-  small letter counts as its capital.
-- A character that's dropped or added before the check characters is caught, unless it's a `2` at a
-  place where FORMAT.md's weighted check is 0.
-- The only codes that are accepted are those that `encode --undecided` would write, given the listed
-  names of their repairs and choices. Their alphabet, packing and check characters are as FORMAT.md
-  defines them.
-- The repairs and choices are just those on the list's lines, each with its line's number and words,
-  and every listed name is found. A list that could be read is refused exactly when it has no
-  repairs, or has a line that isn't in a form above or breaks a rule here or in NOTES.md.
+  the right. With the same list, `decode` accepts it.
 - An order is refused exactly when it's empty, a repair isn't listed or is repeated for one shoe, a
-  choice isn't its repair's, or a question has two answers on a shoe or, without `--undecided`, none.
-- A valid code is rejected exactly when one of its numbers isn't listed, or a shoe has a choice
-  without its repair or two answers to one question.
-- Unless help was asked for, nothing but the answer goes to standard output, so a rejected code
-  prints nothing there. The exit code is 0 only if the answer or the help was written, and is
-  otherwise as described above.
+  choice isn't its repair's, or a question has two answers on one shoe. Without `--undecided`, it's
+  also refused if a question has no answer.
+
+Reading a code:
+- `decode` accepts only a code that `encode --undecided` would write. Its alphabet, packing and
+  check characters are as FORMAT.md defines them, and a small letter counts as its capital.
+- A code that's correctly formed is rejected exactly when one of its numbers isn't listed, or a shoe
+  has a choice without its repair or two answers to one question.
+- Without `--together`, each shoe's repairs are printed under that shoe's heading, each once and on
+  a line of its own, by ascending number.
+- Under each repair, each of its questions gets one line. It shows the choice that the code holds
+  for that shoe, and says `(not given)` only if there's none. Questions are ordered by their lowest
+  choice number, and spelled as on that choice's line.
+
+With `--together`:
+- The same codes are accepted as without it.
+- A repair is under `Both shoes:` exactly when the code has it for both, with the same choices.
+  Every other repair is under its own shoe. None is lost, added or repeated.
+- Repairs and their questions have the same lines as without it, in the same order under each
+  heading.
+- An order for one shoe prints just as without it. Otherwise, a heading with nothing under it is
+  left out.
+
+Copying mistakes:
+- A code with one wrong character, or with two different neighboring characters swapped, is
+  rejected, check characters included.
+- Two wrong characters are caught too, in a code of up to 24 characters.
+- One character that's dropped or added before the two check characters is caught, unless it's a `2`
+  at a place where FORMAT.md's weighted check is 0. A dropped check character, or an extra character
+  after the first check character, [can get through](#slips-that-can-get-through) too.
+
+The list:
+- The program knows just the repairs and choices on the list's lines, each with its line's number
+  and words, and every listed name is found.
+- A file that can be read is refused as a list exactly when it has no repairs, or has a bad line. A
+  line is bad if it isn't in one of the forms above, has a number or a character that isn't allowed,
+  repeats a number, name or description that has to be unique, or is a choice whose repair isn't
+  above it. [NOTES.md](NOTES.md) has the details.
+- If a list gains choices and is still accepted, a code that could be read still can, and shows the
+  same repairs on each shoe. But the program sees only today's list, so **it can't tell that a
+  number was changed or reused.**
+
+Every command:
+- Nothing but the answer or the help goes to standard output, so a rejected code prints nothing
+  there.
+- The exit code is 0 only if the answer or the help was written. Otherwise it's 1, 2 or 3, as under
+  [Using it](#using-it).
 - The program doesn't crash, unless it runs out of memory.
 
-The proofs start from the options as Stet's library has parsed them, and from the file's text as the
-library has read it. They also take the library's word for which names differ only in case, which
-characters are spaces, and which are unsafe to print.
+The proofs trust Stet's library to read the command line and the file. They also take its word for
+which names differ only in case, which characters are spaces, and which are unsafe to print.
 
 Only tested:
 - That `--left`, `-l`, `--undecided`, `--together` and the other spellings fill in the right
   options, and that the list is `repairs.txt` by default.
 - That names and questions match whatever their case and the spaces around them.
-- That the names for any accepted code can be typed, with commas and colons between them. The proof
-  that `encode` would write it starts from the separate names.
+- That the order behind any accepted code can be typed on a command line, with commas and colons.
+  The proof that `encode` would write the code starts from names that are already separated.
 - The error messages: that they give the right reason, list an unanswered question's choices, and
   never suggest what a code meant.
 - What `list` and the help print.
 - That the time to encode an order grows only as fast as the order does.
 - How often a dropped or an extra character gets through. `test/dropped_and_extra.stet` counts every
-  case behind the figures above. Nothing is proved about a dropped check character, or a character
-  that's added after the first of them.
+  case behind the figures above.
