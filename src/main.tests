@@ -67,6 +67,35 @@ test "one bad line stops every command, even one that doesn't need it" with scen
   })
 }
 
+test "a line that's hidden behind another kind of line break stops every command" with scenarios {
+  (list, line_number) = each(
+    ("14 dye: dye the leather\n# colors\rchoice 19 dye, color: black\r", 2),
+    ("1 heel:\r2 sole: new sole\n", 1),
+    ("# Our repairs\r1 heel: new heel\r2 sole: new sole\r", 1),
+    ("1 heel: new heel\r\n\r\n# soles\u{2028}2 sole: new sole\r\n", 3),
+    ("1 heel: new heel\n# one\u{C}# two\n1 sole: new sole\n", 2),
+  )
+
+  reason =
+    "it has a line break inside it, such as a lone CR, but lines have to end with LF or CR LF"
+  in_shop(() => {
+    write_file("repairs.txt", list)
+    for command in ["list", "encode --left dye", "decode 227", "decode --together 227"] {
+      expect run_command(command)
+        == failed(2, "line {line_number} of the list of repairs: {reason}")
+    }
+  })
+}
+
+test "at either end of a line, another kind of line break counts as a space" with scenarios {
+  list = "# heels\tand soles \r\r\n1 heel: new heel\u{2028}\n\u{C}\n\r2 sole: new sole\n# end\r"
+  in_shop(() => {
+    write_file("repairs.txt", list)
+    expect run_command("decode 2335")
+      == printed("Left shoe:\n  - new heel\nRight shoe:\n  - new sole\n")
+  })
+}
+
 test "both commands use the list that's named, and not repairs.txt" with scenarios {
   in_shop(() => {
     write_file("boots.txt", "1 zip: new zipper\n")
