@@ -96,6 +96,11 @@ pub fn parse(text: Str) -> Catalog {
   // Each line's repair or choice is there, under that line's number, and there are no others.
   claim if succeeds { result.has_just(lines_of(text)) }
 
+  // No line is hidden inside another, not even in a comment.
+  claim if succeeds {
+    every line in lines_of(text) { not shows_as_several_lines(unicode.trim(line)) }
+  }
+
   // A list is accepted if it keeps the rules, and otherwise its first bad line is named.
   claim succeeds == is_valid(lines_of(text))
   claim if fails :no_repairs {

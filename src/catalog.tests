@@ -61,6 +61,61 @@ test "a description can't start a line of its own in the workshop" {
   expect parse("1 heel: new heel{line_break}Right shoe") fails :bad_line(1, :unprintable)
 }
 
+const other_line_breaks = "\r\u{B}\u{C}\u{85}\u{2028}\u{2029}"
+
+test "another kind of line break is refused anywhere inside a line, and is a space at its ends" {
+  line = each("2 half sole : new sole", "choice 3 heel , top color : dark red", "# Ösen # 2")
+  above = "1 heel: new heel\r\n\n"
+  padded = " \u{A0}{line}\t "
+  for line_break in other_line_breaks.chars {
+    for size in 0..=padded.size {
+      head = padded.first_bytes(size)
+      tail = padded[head.size..]
+      list = "{above}{head}{line_break}{tail}"
+      if head.contains(line) or tail.contains(line) {
+        expect parse(list).listing() == parse("{above}{line}").listing()
+      } else {
+        expect parse(list) fails :bad_line(3, _)
+      }
+    }
+  }
+}
+
+test "a comment may hold any character that isn't a line break" {
+  var comment = "#"
+  for point in 0..=0x10FFFF {
+    c = Char.of(u32(point)) else continue
+    if c != '\n' and other_line_breaks.chars.all(other => other != c) { comment.push_char(c) }
+  }
+
+  expect parse("{comment}\n1 heel: new heel").listing() == "1  heel  new heel\n"
+}
+
+type LineKind = repair | no_description | choice | comment | blank
+type OtherLineBreak = Int where 0 <= it < 6
+
+test "a list that's accepted has just the lines that an editor shows" (
+  lines: List<(LineKind, OtherLineBreak?)>,
+) {
+  var saved = "1 heel: new heel\n", shown = "1 heel: new heel\n"
+  for at, (kind, ending) in lines {
+    number = at + 2
+    line = match kind {
+      :repair => "{number} r{number}: repair {number}"
+      :no_description => "{number} r{number}:"
+      :choice => "choice {number} heel, color: c{number}"
+      :comment => "# note {number}"
+      :blank => " "
+    }
+
+    line_break = if ending is some(other) { other_line_breaks.char_list()[other] } else { '\n' }
+    saved.add("{line}{line_break}")
+    shown.add("{line}\n")
+    catalog = parse(saved) catch _ { continue }
+    expect catalog.listing() == parse(shown).listing()
+  }
+}
+
 test "a mark that changes the direction of text is refused" {
   mark = each("\u{200F}", "\u{202E}", "\u{2066}")
   expect parse("1 heel: new {mark}heel") fails :bad_line(1, :unprintable)
