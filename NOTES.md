@@ -17,6 +17,7 @@ None.
 8. `decode --together` accepts just the codes that `decode` accepts without it.
 9. With `--together`, no repair is lost or added: a shoe gets just what's under `Both shoes:` and
    under its own heading.
+10. No line of a list is hidden behind another kind of line break: the list is refused instead.
 
 ## Other rules
 - A name is typed in full. Its case, and spaces around it, don't matter. But `I` is always the
@@ -41,5 +42,6 @@ None.
 - In a choice's line, a space or a tab follows `choice` and the number. The question and the name
   follow the rules for a repair's name, but either may be the same as some repair's name.
 - `list` shows the repairs, and under each its choices, in the file's order and spelling.
-- The list's lines end with LF or CR LF, so a comment runs on past a lone CR.
+- Only LF and CR LF count when the list's lines are numbered. A line with another line break inside
+  it is refused for that, whatever else is wrong with it.
 - A code that's mistyped so that it begins with `-f` counts as a bad command line, with exit code 2.

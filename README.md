@@ -35,6 +35,10 @@ clerk to type and, after a colon, the words for the workshop to read:
     1 heel: new heel
     2 sole: new sole
 
+Lines end with LF or CR LF. A list is refused if any line, even a comment, has another kind of line
+break inside it: a lone CR, a vertical tab, a form feed, U+0085, U+2028 or U+2029. At either end of
+a line, those count as spaces.
+
 You can add, reorder and reword lines while tickets are out. **Never renumber a repair or a choice,
 or reuse an old number,** since earlier tickets would then read as the wrong repair or choice. That
 includes giving a choice's number to another repair or question. For the same reason, the counter
@@ -159,6 +163,8 @@ The list:
   line is bad if it isn't in one of the forms above, has a number or a character that isn't allowed,
   repeats a number, name or description that has to be unique, or is a choice whose repair isn't
   above it. [NOTES.md](NOTES.md) has the details.
+- A line with another kind of line break inside it is bad too, even if it's a comment. So no line of
+  an accepted list is hidden behind one.
 - If a list gains choices and is still accepted, a code that could be read still can, and shows the
   same repairs on each shoe. But the program sees only today's list, so **it can't tell that a
   number was changed or reused.**

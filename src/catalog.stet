@@ -74,6 +74,7 @@ pub spec fn is_one_line(text: [u8]) -> Bool {
 }
 
 pub table LineProblem    | message: Str {
+  inner_line_break       | "it has a line break inside it, such as a lone CR, but lines have to end with LF or CR LF"
   malformed              | "expected a number, a name, a colon and a description, as in \"1 heel: new heel\""
   bad_number             | "a repair's number has to be a whole number from 1 to 9223372036854775807"
   comma_in_name          | "a name can't have a comma, since commas separate the repairs in an order"
@@ -117,6 +118,7 @@ pub fn parse(text: Str) -> Catalog {
     invariant catalog.repairs.is_empty() == every line in lines[..index] { is_skipped(line) }
 
     line = unicode.trim(untrimmed)
+    if has_line_break(line) { fail InvalidList.bad_line(index + 1, :inner_line_break) }
     if line.is_empty() or line.starts_with("#") {
       proof skipping_keeps_up(catalog, lines, index)
       continue
@@ -148,6 +150,13 @@ pub fn parse(text: Str) -> Catalog {
 
   if catalog.repairs.is_empty() { fail InvalidList.no_repairs }
   catalog
+}
+
+// The line has no LF, since the list was split at those.
+fn has_line_break(line: Str) -> Bool {
+  claim result == shows_as_several_lines(line)
+
+  line.chars.any(c => c is '\r' | '\u{B}' | '\u{C}' | '\u{85}' | '\u{2028}' | '\u{2029}')
 }
 
 const blanks = ascii_set(" \t")

@@ -58,7 +58,7 @@ test "the first of several bad lines is the one that's named" {
 
 test "a description can't start a line of its own in the workshop" {
   line_break = each("\r", "\u{B}", "\u{85}", "\u{2028}", "\u{2029}")
-  expect parse("1 heel: new heel{line_break}Right shoe") fails :bad_line(1, :unprintable)
+  expect parse("1 heel: new heel{line_break}Right shoe") fails :bad_line(1, :inner_line_break)
 }
 
 const other_line_breaks = "\r\u{B}\u{C}\u{85}\u{2028}\u{2029}"
@@ -162,7 +162,8 @@ test "a bad choice is refused, with its line number" {
     ("choice 16 sole, material: rubber, soft", LineProblem.separator_in_choice),
     ("choice 16 sole, material: rubber: soft", LineProblem.separator_in_choice),
     ("choice 16 sole, top\tmaterial: rubber", LineProblem.unprintable_choice),
-    ("choice 16 sole, material: rubber\u{2028}color", LineProblem.unprintable_choice),
+    ("choice 16 sole, material: rubber\u{1B}color", LineProblem.unprintable_choice),
+    ("choice 16 sole, material: rubber\u{2028}color", LineProblem.inner_line_break),
     ("choice 16 , material: rubber", LineProblem.no_such_repair),
     ("choice 16 leather, color: black", LineProblem.no_such_repair),
     ("choice 16 heel, material: rubber", LineProblem.no_such_repair),

@@ -119,7 +119,9 @@ pub spec fn is_sound(lines: [Str], at: Int) -> Bool {
 
 // An editor may start a new line at any of these, as well as at LF.
 pub spec fn shows_as_several_lines(line: Str) -> Bool {
-  any point in utf8_chars(line) { point is 0x0B | 0x0C | 0x0D | 0x85 | 0x2028 | 0x2029 }
+  opaque
+
+  line.chars.any(c => Int(c) is 0x0B | 0x0C | 0x0D | 0x85 | 0x2028 | 0x2029)
 }
 
 pub spec fn Entry.may_follow(self, lines: [Str]) -> Bool {
