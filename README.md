@@ -44,6 +44,10 @@ or reuse an old number,** since earlier tickets would then read as the wrong rep
 includes giving a choice's number to another repair or question. For the same reason, the counter
 and the workshop have to use the same numbers.
 
+**Reword a [question](#choices) alike on all of its lines, or it becomes two questions.** With
+`color` on one line and `colour` on another, the counter asks for both, and a sole gets two colors.
+A no-break space in place of an ordinary one inside a question does the same.
+
 ## Choices
 A repair may have any number of questions for the customer. Each answer gets a line of the form
 `choice NUMBER REPAIR, QUESTION: NAME`, anywhere below its repair's line:
@@ -182,7 +186,8 @@ which names differ only in case, which characters are spaces, and which are unsa
 Only tested:
 - That `--left`, `-l`, `--undecided`, `--together` and the other spellings fill in the right
   options, and that the list is `repairs.txt` by default.
-- That names and questions match whatever their case and the spaces around them.
+- That names and questions match whatever their case and the spaces around them, and that a question
+  that's reworded on only some of its lines becomes two.
 - That the order behind any accepted code can be typed on a command line, with commas and colons.
   The proof that `encode` would write the code starts from names that are already separated.
 - The error messages: that they give the right reason, list an unanswered question's choices, and

@@ -456,6 +456,32 @@ test "a repair can't have an earlier choice's number" with scenarios {
   })
 }
 
+fn list_with_colors(for_black: Str, for_natural: Str) -> Text {
+  "1 heel: new heel\n2 sole: new sole\n"
+    + "choice 15 sole, material: leather\nchoice 16 sole, material: rubber\n"
+    + "choice 17 sole, {for_black}: black\nchoice 18 sole, {for_natural}: natural\n"
+}
+
+test "a question that's reworded on all of its lines is still one question" with scenarios {
+  sole = "  - new sole\n      material: rubber\n      colour: black\n"
+  in_shop(() => {
+    write_file("repairs.txt", list_with_colors("colour", "colour"))
+    expect run_command("decode 24T747K")
+      == printed("Left shoe:\n  - new heel\n{sole}Right shoe:\n{sole}")
+  })
+}
+
+test "a question that's reworded on only one of its lines becomes two" with scenarios {
+  (question, reworded) = each(("color", "colour"), ("sole color", "sole\u{A0}color"))
+  in_shop(() => {
+    write_file("repairs.txt", list_with_colors(question, reworded))
+    expect run_command("encode --left sole:rubber:black")
+      == failed(1, "\"sole\" on the left shoe needs an answer for \"{reworded}\": natural")
+    expect run_command("encode --left sole:rubber:black:natural")
+      == printed("{model_code([2, 16, 17, 18], [])}\n")
+  })
+}
+
 fn in_ticket_shop(scene: fn()) {
   list = concat([sample_list_with_choices, "6 polish: clean and polish\n"])
   in_shop(() => {
