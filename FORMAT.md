@@ -99,6 +99,12 @@ They're averages over those orders, and not odds for any one ticket: a given sli
 passes every time or never. A shop's own rates depend on which orders are common, and on its list,
 since a slip is also caught if it leads to a repair that isn't listed.
 
+## Moved characters
+Moving a character within the body leaves the plain check as it was, so of the two, only the
+weighted check can catch it. In the codes of the same 91,770 orders, each character was moved two
+places left and two places right, wherever there was room. Of the 764,338 moves that changed a code,
+15,870 read as another order, which is about one in 48.
+
 ## Example
 The left shoe needs a new heel (repair 1), and the right a new sole (2) and stitching (3).
 

@@ -12,7 +12,9 @@ None.
    if need be, and for any other it shows no repairs or choices and suggests no correction.
 5. The codes are the ones that FORMAT.md describes, so a ticket written today can be read later.
 6. Every choice reads back on the repair and the shoe that it was given for. The workshop is never
-   shown a choice that wasn't made, or two answers to one question.
+   shown a choice that wasn't made, or two answers to one question. This doesn't cover a copying
+   slip that gets through (README.md, "Slips that can get through"), or a list whose numbers were
+   changed.
 7. Adding choices to a list never changes which repairs an earlier ticket shows.
 8. `decode --together` accepts just the codes that `decode` accepts without it.
 9. With `--together`, no repair is lost or added: a shoe gets just what's under `Both shoes:` and

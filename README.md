@@ -121,6 +121,15 @@ spot is the character `2`: of the 2s that are dropped before the last two charac
 gets through. So count a code's characters when you copy it, and its 2s above all.
 [FORMAT.md](FORMAT.md#dropped-and-extra-characters) has the reason and the counts.
 
+**Other slips can get through too.** With the same list and orders:
+- A character that's moved two places gets through about one time in 48, five times as often as a
+  dropped one. `2R4VF`, copied as `R42VF`, loses the heel and adds glue.
+- A code that has lost its end can read as part of the order. `2277M` is a heel, a sole and tips,
+  but torn to `227` it's the heel alone.
+
+Those aren't the only ones. Two separate swaps can get through, for example, and so can two wrong
+characters in a code of 25 or more.
+
 ## What's proved, and what's tested
 These are proved, for lists, orders and codes of any length.
 
@@ -194,5 +203,5 @@ Only tested:
   never suggest what a code meant.
 - What `list` and the help print.
 - That the time to encode an order grows only as fast as the order does.
-- How often a dropped or an extra character gets through. `test/dropped_and_extra.stet` counts every
+- How often a dropped, an extra or a moved character gets through. `test/slips.stet` counts every
   case behind the figures above.

@@ -307,6 +307,22 @@ test "the examples in README.md hold for the sample list" with scenarios {
   })
 }
 
+test "a moved character, a torn code and two swaps can get through, as README.md warns"
+    with scenarios {
+  (meant, code, slip, misread) = each(
+    ("-l heel -b insole", "2R4VF", "R42VF", "-b glue -l insole"),
+    ("-l heel,sole -b tip", "2277M", "227", "-l heel"),
+    ("-l heel,insole -r eyelets", "2R2F76", "R2F276", "-l glue,eyelets -r zipper"),
+  )
+
+  in_shop(() => {
+    write_file("repairs.txt", sample_list)
+    expect run_command("encode {meant}") == printed("{code}\n")
+    expect run_command("encode {misread}") == printed("{slip}\n")
+    expect run_command("decode {slip}").exit_code == 0
+  })
+}
+
 const sample_list_with_choices: [u8] = embed "../repairs-with-choices.txt"
 
 test "the examples in README.md hold for the sample list with choices" with scenarios {

@@ -1,5 +1,5 @@
-// Counts the dropped and extra characters that pass as another order, and compares the counts with
-// those in FORMAT.md. It tries every order of up to four repairs, from a list like the sample.
+// Counts the dropped, extra and moved characters that pass as another order, and compares the
+// counts with FORMAT.md's. It tries every order of up to four repairs, from a list like the sample.
 import /src/alphabet
 import /src/order { Job, Order, Shoes }
 import /src/ticket
@@ -17,6 +17,7 @@ data Figures {
   dropped_check: Tally = Tally {},
   doubled: Tally = Tally {},
   extra: Tally = Tally {},
+  moved_two_places: Tally = Tally {},
 }
 
 const documented = Figures {
@@ -27,6 +28,7 @@ const documented = Figures {
   dropped_check: Tally { tried: 183_540, passed: 326 },
   doubled: Tally { tried: 566_772, passed: 1_621 },
   extra: Tally { tried: 15_146_466, passed: 15_369 },
+  moved_two_places: Tally { tried: 764_338, passed: 15_870 },
 }
 
 fn Tally.add(edit self, slip: Str) {
@@ -53,6 +55,14 @@ fn Figures.add_slips_in(edit self, code: Str) {
 
   for at in 0..=code.size {
     for extra in alphabet.characters.chars { @extra.add("{code[..at]}{extra}{code[at..]}") }
+  }
+
+  for at in 0..code.size - 2 {
+    three = code[at..at + 3]
+    for moved in [three[1..] + three[..1], three[2..] + three[..2]] {
+      // If the three are alike, the code hasn't changed.
+      if moved != three { @moved_two_places.add("{code[..at]}{moved}{code[at + 3..]}") }
+    }
   }
 }
 
