@@ -48,6 +48,11 @@ and the workshop have to use the same numbers.
 `color` on one line and `colour` on another, the counter asks for both, and a sole gets two colors.
 A no-break space in place of an ordinary one inside a question does the same.
 
+**The program can't tell that a list was cut short, or joined to another with no line break between
+them,** since a list's last line needn't end with one. `dark brown` can load as `dark`, and
+`1 heel: new heel2 sole: new sole` as one repair. So after you copy or change a list, read what
+`repair-ticket list` prints.
+
 ## Choices
 A repair may have any number of questions for the customer. Each answer gets a line of the form
 `choice NUMBER REPAIR, QUESTION: NAME`, anywhere below its repair's line:

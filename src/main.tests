@@ -498,6 +498,24 @@ test "a question that's reworded on only one of its lines becomes two" with scen
   })
 }
 
+test "a list needs no final line break, so one that's cut short or joined can load" with scenarios {
+  dyed = "Left shoe:\n  - dye the leather\n      color:"
+  in_shop(() => {
+    write_file(
+      "repairs.txt",
+      "14 dye: dye the leather\nchoice 19 dye, color: black\nchoice 20 dye, color: dark brown",
+    )
+
+    expect run_command("decode T5MLD") == printed("{dyed} dark brown\nRight shoe: no repairs\n")
+
+    write_file("repairs.txt", sample_list_with_choices[..sample_list_with_choices.size - 7])
+    expect run_command("decode T5MLD") == printed("{dyed} dark\nRight shoe: no repairs\n")
+
+    write_file("repairs.txt", "1 heel: new heel2 sole: new sole")
+    expect run_command("list") == printed("1  heel  new heel2 sole: new sole\n")
+  })
+}
+
 fn in_ticket_shop(scene: fn()) {
   list = concat([sample_list_with_choices, "6 polish: clean and polish\n"])
   in_shop(() => {
