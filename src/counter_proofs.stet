@@ -20,6 +20,8 @@ pub proof fn a_question_has_one_answer(
     prove shop.repair_called(requests[i].repair) == repair
     prove shop.repair_called(requests[j].repair) == repair
     names = requests[i].choices
+
+    // Both choices come from this one request, and the counter accepted its answers.
     prove are_answers(shop, repair, names)
     if names.find_where(name => shop.choice_called(repair, name) == a) is some(at_a)
         and names.find_where(name => shop.choice_called(repair, name) == b) is some(at_b) {
