@@ -97,7 +97,7 @@ pub fn parse(text: Str) -> Catalog {
   // Each line's repair or choice is there, under that line's number, and there are no others.
   claim if succeeds { result.has_just(lines_of(text)) }
 
-  // No line is hidden inside another, not even in a comment.
+  // Rule 8: no line is hidden inside another, not even in a comment.
   claim if succeeds {
     every line in lines_of(text) { not shows_as_several_lines(unicode.trim(line)) }
   }

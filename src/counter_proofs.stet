@@ -1,7 +1,7 @@
 // What follows from the counter's rules.
 part of counter
 
-// Rule 6: an order that's accepted never has two answers to one question on a shoe.
+// Rule 5: an order that's accepted never has two answers to one question on a shoe.
 pub proof fn a_question_has_one_answer(
   shop: Catalog,
   requests: [Request],

@@ -112,7 +112,7 @@ fn decode(shop: Catalog, code: Str, together: Bool) -> Text {
     ticket.decode(code) returns order and shows(shop, order, together, result)
   }
 
-  // Rule 8: `together` has no say in which codes are accepted.
+  // Rule 7: `together` has no say in which codes are accepted.
   claim succeeds == is_readable(shop, code)
 
   work = workshop.work_for(shop, code) catch problem {

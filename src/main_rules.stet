@@ -112,7 +112,7 @@ spec fn shows(shop: Catalog, order: Order, together: Bool, output: [u8]) -> Bool
   }
 }
 
-// Rules 1 and 6, from the counter to the workshop: the code that's printed for an order is
+// Rules 1 and 5, from the counter to the workshop: the code that's printed for an order is
 // accepted, and what's printed for it has on each shoe just the repairs and choices that were typed
 // for it.
 pub proof fn the_workshop_reads_what_was_typed(
@@ -153,7 +153,7 @@ pub proof fn the_workshop_reads_what_was_typed(
   }
 }
 
-// Rule 4: a code that's accepted is the one that the counter writes, with `--undecided`, when it's
+// Rule 3: a code that's accepted is the one that the counter writes, with `--undecided`, when it's
 // asked for the repairs and choices in that code.
 pub proof fn an_accepted_code_would_be_written(
   shop: Catalog,

@@ -8,6 +8,7 @@ import ./packing
 pub type Rejection = unknown_character(position: Int) | too_short | failed_check | not_an_order
 
 pub fn encode(order: Order) -> Text {
+  // Rule 4: the code is the one that FORMAT.md describes.
   claim spells(result, symbols_for(order)) and is_in_capitals(result)
   claim never panics
 
@@ -59,7 +60,7 @@ pub proof fn only_ascii_is_accepted(code: Str) {
   claim if not code.is_ascii() { decode(code) fails }
 }
 
-// Rule 3: a code with two different neighboring characters swapped is rejected.
+// Rule 2: a code with two different neighboring characters swapped is rejected.
 pub proof fn swap_is_rejected(code: Str, slip: Str, at: Int) {
   require slip.size == code.size, 0 <= at < code.size - 1
   require code[at].upper_ascii() != code[at + 1].upper_ascii()

@@ -42,7 +42,7 @@ test "a code reads back, and every slip in it is rejected" (
   }
 }
 
-// These are FORMAT.md's examples of what the checks miss. Rule 5 keeps the codes as they are.
+// These are FORMAT.md's examples of what the checks miss. Rule 4 keeps the codes as they are.
 test "a dropped or an extra character can turn a code into another order's" {
   expect decode("R22R2") == Order.for_pair([7, 8], [])
   expect decode("R2R2") == Order.for_pair([7], [])

@@ -113,7 +113,7 @@ pub spec fn are_lines(tasks: [Task]) -> Bool {
   }
 }
 
-// Rule 7: if a list gains lines for choices, anywhere, a ticket that could be read still can, and
+// Rule 6: if a list gains lines for choices, anywhere, a ticket that could be read still can, and
 // shows the same repairs on each shoe.
 pub proof fn adding_choices_keeps_the_repairs(earlier: Str, later: Str, code: Str) {
   require catalog.adds_only_choices(catalog.lines_of(earlier), catalog.lines_of(later))
@@ -144,7 +144,7 @@ pub spec fn have_same_repairs(a: [Task], b: [Task]) -> Bool {
   a.size == b.size and every i in 0..a.size { a[i].description == b[i].description }
 }
 
-// Rule 9: what's under `Both shoes:` and under a shoe's own heading is just that shoe's work, with
+// Rule 7: what's under `Both shoes:` and under a shoe's own heading is just that shoe's work, with
 // nothing lost, added or repeated.
 pub proof fn together_keeps_each_shoes_work(shop: Catalog, order: Order, work: Work) {
   require work.is_for(shop, order)
