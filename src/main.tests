@@ -1,10 +1,12 @@
 // These tests run the real main on a simulated machine.
 import server/scenarios { CommandResult, run_command, write_file }
 
-const shop_list = "1 heel: new heel\n2 sole: new sole\n3 stitching: stitching\n40 dye: dye black\n"
+const list_without_choices =
+  "1 heel: new heel\n2 sole: new sole\n3 stitching: stitching\n40 dye: dye black\n"
 
-fn in_shop(scene: fn()) {
-  scenarios.run(main, autostart: false, files: [("repairs.txt", shop_list)], scene)
+// Runs the scene in a folder whose repairs.txt holds this list.
+fn in_shop(list: [u8], scene: fn()) {
+  scenarios.run(main, autostart: false, files: [("repairs.txt", list)], scene)
 }
 
 fn printed(stdout: Str) -> CommandResult { CommandResult { stdout } }
@@ -15,7 +17,7 @@ fn failed(exit_code: u8, message: Str) -> CommandResult {
 }
 
 test "the list comes from repairs.txt, unless another file is named" with scenarios {
-  in_shop(() => {
+  in_shop(list_without_choices, () => {
     expect run_command("list") == printed(
       " 1  heel       new heel\n 2  sole       new sole\n"
         + " 3  stitching  stitching\n40  dye        dye black\n"
@@ -41,7 +43,7 @@ test "the help needs no list" with scenarios {
 }
 
 test "a list that's missing or wrong is refused" with scenarios {
-  in_shop(() => {
+  in_shop(list_without_choices, () => {
     expect run_command("list -f gone.txt")
       == failed(2, "can't read the list of repairs: gone.txt: no such file or folder")
 
@@ -56,8 +58,7 @@ test "a list that's missing or wrong is refused" with scenarios {
 
 test "one bad line stops every command, even one that doesn't need it" with scenarios {
   command = each("list", "encode -l heel", "decode 227")
-  in_shop(() => {
-    write_file("repairs.txt", "1 heel: new heel\n2 sole: New Heel\n")
+  in_shop("1 heel: new heel\n2 sole: New Heel\n", () => {
     expect run_command(command)
       == failed(2, "line 2 of the list of repairs: an earlier repair has the same description")
 
@@ -78,8 +79,7 @@ test "a line that's hidden behind another kind of line break stops every command
 
   reason =
     "it has a line break inside it, such as a lone CR, but lines have to end with LF or CR LF"
-  in_shop(() => {
-    write_file("repairs.txt", list)
+  in_shop(list, () => {
     for command in ["list", "encode --left dye", "decode 227", "decode --together 227"] {
       expect run_command(command)
         == failed(2, "line {line_number} of the list of repairs: {reason}")
@@ -89,15 +89,14 @@ test "a line that's hidden behind another kind of line break stops every command
 
 test "at either end of a line, another kind of line break counts as a space" with scenarios {
   list = "# heels\tand soles \r\r\n1 heel: new heel\u{2028}\n\u{C}\n\r2 sole: new sole\n# end\r"
-  in_shop(() => {
-    write_file("repairs.txt", list)
+  in_shop(list, () => {
     expect run_command("decode 2335")
       == printed("Left shoe:\n  - new heel\nRight shoe:\n  - new sole\n")
   })
 }
 
 test "both commands use the list that's named, and not repairs.txt" with scenarios {
-  in_shop(() => {
+  in_shop(list_without_choices, () => {
     write_file("boots.txt", "1 zip: new zipper\n")
     expect run_command("encode -f boots.txt -l zip") == printed("227\n")
     expect run_command("decode 227 -f boots.txt")
@@ -106,7 +105,7 @@ test "both commands use the list that's named, and not repairs.txt" with scenari
 }
 
 test "an order has one code, however it's typed" with scenarios {
-  in_shop(() => {
+  in_shop(list_without_choices, () => {
     expect run_command("encode --left heel --right stitching,sole") == printed("2334N\n")
     expect run_command("encode -r sole -l HEEL -r stitching") == printed("2334N\n")
     expect run_command("encode -l heel -r 'sole, stitching'") == printed("2334N\n")
@@ -116,7 +115,7 @@ test "an order has one code, however it's typed" with scenarios {
 }
 
 test "an order that isn't clear gets no code" with scenarios {
-  in_shop(() => {
+  in_shop(list_without_choices, () => {
     expect run_command("encode")
       == failed(1, "an order needs at least one repair: use --left, --right or --both")
     expect run_command("encode -l heel -r stitch")
@@ -134,7 +133,7 @@ test "an order that isn't clear gets no code" with scenarios {
 }
 
 test "a code is shown in plain words, shoe by shoe" with scenarios {
-  in_shop(() => {
+  in_shop(list_without_choices, () => {
     expect run_command("decode 2334N")
       == printed("Left shoe:\n  - new heel\nRight shoe:\n  - new sole\n  - stitching\n")
     expect run_command("decode rrh3d")
@@ -149,7 +148,7 @@ test "a code is shown in plain words, shoe by shoe" with scenarios {
 fn rejected(reason: Str) -> CommandResult { failed(1, "code rejected: {reason}") }
 
 test "a bad code shows no repairs" with scenarios {
-  in_shop(() => {
+  in_shop(list_without_choices, () => {
     for slip in ["2434N", "2334M", "3234N", "2343N", "233N4"] {
       expect run_command("decode {slip}") == rejected("its check characters don't match the rest")
     }
@@ -163,7 +162,7 @@ test "a bad code shows no repairs" with scenarios {
 }
 
 test "a wrong character that makes a code look like an option shows no repairs" with scenarios {
-  in_shop(() => {
+  in_shop(list_without_choices, () => {
     // These are "hhn" and "rf7f", with a dash for the first character.
     expect run_command("decode -hn") == rejected("character 1 is never used in a code")
     expect run_command("decode -f7f") == failed(
@@ -178,7 +177,7 @@ test "a wrong character that makes a code look like an option shows no repairs" 
 test "no wrong character gets a hint of the right one" with scenarios {
   code = "2334N"
   at = each(0..code.size)
-  in_shop(() => {
+  in_shop(list_without_choices, () => {
     for wrong in "23456789CDFHJKLMNPRTVWX01OSZ-".chars {
       if wrong == Char(code[at]) { continue }
 
@@ -194,8 +193,7 @@ test "no wrong character gets a hint of the right one" with scenarios {
 }
 
 test "a ticket outlives changes to the list, unless one of its repairs is removed" with scenarios {
-  in_shop(() => {
-    write_file("repairs.txt", "4 tip: new tip\n3 sew: sewing\n2 sole: new sole\n1 heel: new heel\n")
+  in_shop("4 tip: new tip\n3 sew: sewing\n2 sole: new sole\n1 heel: new heel\n", () => {
     expect run_command("decode 2334N")
       == printed("Left shoe:\n  - new heel\nRight shoe:\n  - new sole\n  - sewing\n")
 
@@ -251,8 +249,7 @@ test "both commands match the model" (
   for number in 1..=model_repairs { list.add("{number} r{number}: repair {number}\n") }
 
   code = model_code(left, right)
-  in_shop(() => {
-    write_file("repairs.txt", list)
+  in_shop(list, () => {
     expect run_command(arguments) == printed("{code}\n")
     expect run_command("decode {code}")
       == printed("Left shoe:{model_words(left)}\nRight shoe:{model_words(right)}\n")
@@ -269,7 +266,7 @@ test "every mix of the options puts each repair on its own shoe, or is refused" 
 
   choices: List<List<Int>> = [[], [1], [2], [3, 1]]
   left = choices[each(0..choices.size)]
-  in_shop(() => {
+  in_shop(list_without_choices, () => {
     for right in choices {
       for both in choices {
         typed = option(right_flag, right) + option(both_flag, both) + option(left_flag, left)
@@ -293,8 +290,7 @@ fn option(flag: Str, numbers: [Int]) -> Text {
 const sample_list: [u8] = embed "../repairs.txt"
 
 test "the examples in README.md hold for the sample list" with scenarios {
-  in_shop(() => {
-    write_file("repairs.txt", sample_list)
+  in_shop(sample_list, () => {
     expect run_command("encode --left heel --right stitching,sole") == printed("2334N\n")
     expect run_command("decode 2334N")
       == printed("Left shoe:\n  - new heel\nRight shoe:\n  - new sole\n  - stitching\n")
@@ -315,8 +311,7 @@ test "a moved character, a torn code and two swaps can get through, as README.md
     ("-l heel,insole -r eyelets", "2R2F76", "R2F276", "-l glue,eyelets -r zipper"),
   )
 
-  in_shop(() => {
-    write_file("repairs.txt", sample_list)
+  in_shop(sample_list, () => {
     expect run_command("encode {meant}") == printed("{code}\n")
     expect run_command("encode {misread}") == printed("{slip}\n")
     expect run_command("decode {slip}").exit_code == 0
@@ -328,7 +323,7 @@ const sample_list_with_choices: [u8] = embed "../repairs-with-choices.txt"
 test "the examples in README.md hold for the sample list with choices" with scenarios {
   list = "-f repairs-with-choices.txt"
   sole = "  - new sole\n      material: rubber\n"
-  in_shop(() => {
+  in_shop(sample_list, () => {
     write_file("repairs-with-choices.txt", sample_list_with_choices)
     expect run_command("{list} encode --both sole:rubber:black --left heel") == printed("24T747K\n")
     expect run_command("{list} decode 24T747K") == printed(
@@ -360,12 +355,8 @@ const list_with_choices = """
   choice 20 dye, color: dark brown
   """
 
-fn in_shop_with_choices(scene: fn()) {
-  scenarios.run(main, autostart: false, files: [("repairs.txt", list_with_choices)], scene)
-}
-
 test "each choice is shown under its repair, on its shoe" with scenarios {
-  in_shop_with_choices(() => {
+  in_shop(list_with_choices, () => {
     expect run_command("decode 24RK47754T") == printed(
       "Left shoe:\n  - new heel\n  - new sole\n      material: rubber\n      color: natural\n"
         + "  - dye the leather\n      color: dark brown\n"
@@ -376,7 +367,7 @@ test "each choice is shown under its repair, on its shoe" with scenarios {
 }
 
 test "a ticket from before the shop added choices still reads" with scenarios {
-  in_shop_with_choices(() => {
+  in_shop(list_with_choices, () => {
     expect run_command("decode 2334N") == printed(
       "Left shoe:\n  - new heel\n"
         + "Right shoe:\n  - new sole\n      material (not given)\n      color (not given)\n"
@@ -389,7 +380,7 @@ test "a code with a stray choice or two answers is rejected, and nothing in it i
     with scenarios {
   stray = rejected("it has a choice without its repair")
   twice = rejected("it has two answers to one question")
-  in_shop_with_choices(() => {
+  in_shop(list_with_choices, () => {
     expect run_command("decode 3T2NKX") == stray
     expect run_command("decode {model_code([15], [])}") == stray
     expect run_command("decode {model_code([2], [15])}") == stray
@@ -408,7 +399,7 @@ test "choices follow their repair, in any order and any case" with scenarios {
     "-r dye:BLACK,sole:rubber:natural -l 'sole:natural:rubber, DYE : Dark Brown ' -l heel",
   )
 
-  in_shop_with_choices(() => {
+  in_shop(list_with_choices, () => {
     expect run_command("encode {order}") == printed("24RK47754T\n")
     expect run_command("encode {order} --undecided") == printed("24RK47754T\n")
   })
@@ -416,7 +407,7 @@ test "choices follow their repair, in any order and any case" with scenarios {
 
 test "an unanswered question is refused with its choices, unless the order is undecided"
     with scenarios {
-  in_shop_with_choices(() => {
+  in_shop(list_with_choices, () => {
     expect run_command("encode --left sole:black")
       == failed(1, "\"sole\" on the left shoe needs an answer for \"material\": leather, rubber")
     expect run_command("encode --left sole:rubber:black --right sole:rubber")
@@ -432,7 +423,7 @@ test "an unanswered question is refused with its choices, unless the order is un
 test "a wrong or a repeated choice is refused, even if the order is undecided" with scenarios {
   flag = each("", "--undecided")
   two_materials = "\"sole\" on the left shoe has two answers for \"material\""
-  in_shop_with_choices(() => {
+  in_shop(list_with_choices, () => {
     for (order, message) in [
       ("-l dye:", "\"dye\" has no choice called \"\""),
       ("-l sole:rubber::black", "\"sole\" has no choice called \"\""),
@@ -454,19 +445,16 @@ test "a wrong or a repeated choice is refused, even if the order is undecided" w
 
 test "with a list that has no choices, a colon is part of a wrong name" with scenarios {
   name = each("heel:black", "heel:", "lace:a:b")
-  in_shop(() => {
+  in_shop(list_without_choices, () => {
     expect run_command("encode -l heel,{name}")
       == failed(1, "there's no repair called \"{name}\" in the list")
   })
 }
 
 test "a repair can't have an earlier choice's number" with scenarios {
-  in_shop(() => {
-    write_file(
-      "repairs.txt",
-      "1 heel: new heel\n2 sole: new sole\nchoice 3 sole, material: leather\n3 stitching: stitching\n",
-    )
-
+  list =
+    "1 heel: new heel\n2 sole: new sole\nchoice 3 sole, material: leather\n3 stitching: stitching\n"
+  in_shop(list, () => {
     expect run_command("encode --left heel")
       == failed(2, "line 4 of the list of repairs: an earlier choice has the same number")
   })
@@ -480,8 +468,7 @@ fn list_with_colors(for_black: Str, for_natural: Str) -> Text {
 
 test "a question that's reworded on all of its lines is still one question" with scenarios {
   sole = "  - new sole\n      material: rubber\n      colour: black\n"
-  in_shop(() => {
-    write_file("repairs.txt", list_with_colors("colour", "colour"))
+  in_shop(list_with_colors("colour", "colour"), () => {
     expect run_command("decode 24T747K")
       == printed("Left shoe:\n  - new heel\n{sole}Right shoe:\n{sole}")
   })
@@ -489,8 +476,7 @@ test "a question that's reworded on all of its lines is still one question" with
 
 test "a question that's reworded on only one of its lines becomes two" with scenarios {
   (question, reworded) = each(("color", "colour"), ("sole color", "sole\u{A0}color"))
-  in_shop(() => {
-    write_file("repairs.txt", list_with_colors(question, reworded))
+  in_shop(list_with_colors(question, reworded), () => {
     expect run_command("encode --left sole:rubber:black")
       == failed(1, "\"sole\" on the left shoe needs an answer for \"{reworded}\": natural")
     expect run_command("encode --left sole:rubber:black:natural")
@@ -500,12 +486,8 @@ test "a question that's reworded on only one of its lines becomes two" with scen
 
 test "a list needs no final line break, so one that's cut short or joined can load" with scenarios {
   dyed = "Left shoe:\n  - dye the leather\n      color:"
-  in_shop(() => {
-    write_file(
-      "repairs.txt",
-      "14 dye: dye the leather\nchoice 19 dye, color: black\nchoice 20 dye, color: dark brown",
-    )
-
+  list = "14 dye: dye the leather\nchoice 19 dye, color: black\nchoice 20 dye, color: dark brown"
+  in_shop(list, () => {
     expect run_command("decode T5MLD") == printed("{dyed} dark brown\nRight shoe: no repairs\n")
 
     write_file("repairs.txt", sample_list_with_choices[..sample_list_with_choices.size - 7])
@@ -516,17 +498,11 @@ test "a list needs no final line break, so one that's cut short or joined can lo
   })
 }
 
-fn in_ticket_shop(scene: fn()) {
-  list = concat([sample_list_with_choices, "6 polish: clean and polish\n"])
-  in_shop(() => {
-    write_file("repairs.txt", list)
-    scene()
-  })
-}
+const list_with_polish = concat([sample_list_with_choices, "6 polish: clean and polish\n"])
 
 test "--together shows the work that both shoes get once, and then the rest" with scenarios {
   sole = "  - new sole\n      material: rubber\n      color: black\n"
-  in_ticket_shop(() => {
+  in_shop(list_with_polish, () => {
     expect run_command("decode --together 24T747K")
       == printed("Both shoes:\n{sole}Left shoe:\n  - new heel\n")
     expect run_command("decode 24T747K")
@@ -548,7 +524,7 @@ test "--together shows the work that both shoes get once, and then the rest" wit
 }
 
 test "with --together, a shoe that gets no work still says so" with scenarios {
-  in_ticket_shop(() => {
+  in_shop(list_with_polish, () => {
     expect run_command("decode --together 3T3KH3") == printed(
       "Left shoe: no repairs\nRight shoe:\n  - new heel\n  - dye the leather\n      color: black\n"
     )
@@ -560,7 +536,7 @@ test "with --together, a shoe that gets no work still says so" with scenarios {
 
 test "with --together, a repair whose answers differ stays whole under each shoe" with scenarios {
   sole = "  - new sole\n      material: rubber\n      color"
-  in_ticket_shop(() => {
+  in_shop(list_with_polish, () => {
     expect run_command("decode --together {model_code([1, 2, 16, 17], [1, 2, 16, 18])}") == printed(
       "Both shoes:\n  - new heel\nLeft shoe:\n{sole}: black\nRight shoe:\n{sole}: natural\n"
     )
@@ -573,7 +549,7 @@ test "with --together, a repair whose answers differ stays whole under each shoe
 test "--together doesn't depend on which options the clerk used" with scenarios {
   order =
     each("-b heel,dye:black", "-l heel,dye:black -r DYE:Black,heel", "-r heel -b dye:black -l heel")
-  in_ticket_shop(() => {
+  in_shop(list_with_polish, () => {
     code = run_command("encode {order}").stdout
     expect run_command("decode --together {code.trim()}")
       == printed("Both shoes:\n  - new heel\n  - dye the leather\n      color: black\n")
@@ -581,7 +557,7 @@ test "--together doesn't depend on which options the clerk used" with scenarios 
 }
 
 test "with --together, a bad code is rejected for the same reason as without" with scenarios {
-  in_ticket_shop(() => {
+  in_shop(list_with_polish, () => {
     for (code, reason) in [
       ("24T477K", "its check characters don't match the rest"),
       ("4TMKD", "it has a choice without its repair"),
