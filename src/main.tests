@@ -51,8 +51,10 @@ test "a list that's missing or wrong is refused" with scenarios {
     expect run_command("list")
       == failed(2, "line 2 of the list of repairs: an earlier repair has the same number")
 
-    write_file("repairs.txt", "")
-    expect run_command("list") == failed(2, "the list of repairs is empty")
+    for empty in ["", "# Nothing yet\n\n"] {
+      write_file("repairs.txt", empty)
+      expect run_command("list") == failed(2, "the list of repairs is empty")
+    }
   })
 }
 
@@ -355,6 +357,73 @@ const list_with_choices = """
   choice 20 dye, color: dark brown
   """
 
+// The lines of different repairs, and of different questions, are mixed together.
+const interleaved_list = """
+  2 sole: new sole
+  1 heel: new heel
+  choice 16 sole, material: rubber
+  14 dye: dye the leather
+  choice 19 dye, color: black
+  choice 17 SOLE, color: black
+  choice 15 sole, material: leather
+  choice 18 sole, Color: natural
+  choice 20 dye, color: dark brown
+
+  """
+
+test "list shows each choice under its repair, in the file's order and spelling" with scenarios {
+  in_shop(interleaved_list, () => {
+    expect run_command("list") == printed("""
+       2  sole         new sole
+      16    material:  rubber
+      17    color:     black
+      15    material:  leather
+      18    Color:     natural
+       1  heel         new heel
+      14  dye          dye the leather
+      19    color:     black
+      20    color:     dark brown
+
+      """)
+  })
+}
+
+test "a named list may be from Windows, with an accent and the largest number" with scenarios {
+  boots =
+    "\u{FEFF}# Boots\r\n9223372036854775807 Ösen: new eyelets\r\nchoice 1 ösen, metal: brass\r\n"
+  in_shop(interleaved_list, () => {
+    write_file("boots.txt", boots)
+    expect run_command("encode --repairs boots.txt --right ' öSEN : Brass'")
+      == printed("3WXVWVVWXRRVXVVVXVRRWRRWRWXNF4\n")
+  })
+}
+
+test "a repair in --both can't be given again for one shoe, even with another choice"
+    with scenarios {
+  in_shop(interleaved_list, () => {
+    expect run_command("encode --both dye:black --right 'dye:dark brown'")
+      == failed(1, "\"dye\" is given twice for the right shoe")
+  })
+}
+
+test "an unlisted number and two answers are rejected, wherever the lines stand" with scenarios {
+  in_shop(interleaved_list, () => {
+    expect run_command("decode T5R2PL") == rejected("repair 21 isn't in the list")
+    expect run_command("decode 23T33X7") == rejected("it has two answers to one question")
+  })
+}
+
+test "with --together, several repairs can differ at once" with scenarios {
+  sole = "  - new sole\n      material: rubber\n      color"
+  dye = "  - dye the leather\n      color"
+  in_shop(interleaved_list, () => {
+    expect run_command("decode --together 44RP7232XV") == printed(
+      "Both shoes:\n  - new heel\nLeft shoe:\n{sole}: black\n{dye}: black\n"
+        + "Right shoe:\n{sole}: natural\n{dye} (not given)\n"
+    )
+  })
+}
+
 test "each choice is shown under its repair, on its shoe" with scenarios {
   in_shop(list_with_choices, () => {
     expect run_command("decode 24RK47754T") == printed(
@@ -448,6 +517,13 @@ test "with a list that has no choices, a colon is part of a wrong name" with sce
   in_shop(list_without_choices, () => {
     expect run_command("encode -l heel,{name}")
       == failed(1, "there's no repair called \"{name}\" in the list")
+  })
+}
+
+test "with a list that has no choices, an order of just such a name is refused too" with scenarios {
+  in_shop("1 heel: new heel\n", () => {
+    expect run_command("encode --left heel:black")
+      == failed(1, "there's no repair called \"heel:black\" in the list")
   })
 }
 
