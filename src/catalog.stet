@@ -3,7 +3,11 @@
 part catalog_choices, catalog_rules, catalog_proofs
 
 import unicode
-import ./order { ChoiceNumber, RepairNumber }
+import ./order { ItemNumber }
+
+// These tell a reader which kind of item a number is. One that may be either is an ItemNumber.
+pub type RepairNumber = ItemNumber
+pub type ChoiceNumber = ItemNumber
 
 // The clerk types the name, and the workshop reads the description.
 pub data Repair { name: Text, description: Text }
@@ -172,7 +176,7 @@ fn split_line(line: Str) -> (Str, Str, Str)? {
   (head[..number_end], name, description)
 }
 
-fn parse_number(digits: Str) -> RepairNumber? { RepairNumber.of(try digits.parse_digits(10)) }
+fn parse_number(digits: Str) -> ItemNumber? { ItemNumber.of(try digits.parse_digits(10)) }
 
 fn parse_repair(line: Str) -> (RepairNumber, Repair) {
   claim succeeds == (entry_in(line) is some(entry) and entry.is_allowed())
@@ -240,7 +244,8 @@ pub spec fn Catalog.is_called(self, number: RepairNumber, name: Str) -> Bool {
   @repair(number) is some(repair) and unicode.name_key(repair.name) == unicode.name_key(name)
 }
 
-pub fn Catalog.repair(self, number: RepairNumber) -> read Repair? { @repairs.get(number) }
+// Returns none for a choice's number, or one that isn't listed.
+pub fn Catalog.repair(self, number: ItemNumber) -> read Repair? { @repairs.get(number) }
 
 // From the file to the lookups: a line's name leads to that line's repair.
 pub proof fn a_listed_repair_is_found(text: Str, at: Int) {

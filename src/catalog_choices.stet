@@ -132,7 +132,8 @@ pub spec fn Catalog.are_questions_of(self, repair: RepairNumber, firsts: [Choice
   }
 }
 
-pub spec fn Catalog.is_same_question(self, a: ChoiceNumber, b: ChoiceNumber) -> Bool {
+// Both items are choices, and they answer the same question.
+pub spec fn Catalog.is_same_question(self, a: ItemNumber, b: ItemNumber) -> Bool {
   opaque
 
   @choices.get(a) is some(one)

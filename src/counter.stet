@@ -2,8 +2,8 @@
 part counter_rules, counter_proofs
 
 import unicode
-import ./catalog { Catalog, QuestionKey }
-import ./order { ChoiceNumber, Order, RepairNumber, Shoe }
+import ./catalog { Catalog, ChoiceNumber, QuestionKey, RepairNumber }
+import ./order { ItemNumber, Order, Shoe }
 import ./ticket
 
 // One repair and its choices, as the clerk typed them: `sole:rubber:black`.
@@ -40,9 +40,9 @@ pub fn OrderProblem.message(self) -> Text {
 pub fn code_for(shop: Catalog, left: [Request], right: [Request], undecided: Bool) -> Text {
   // The code decodes to the repairs and choices that were named for each shoe, and to no others.
   claim if succeeds {
-    every number: RepairNumber {
-      ticket.decode(result).asks_for(number, :left) == is_named(shop, left, number)
-        and ticket.decode(result).asks_for(number, :right) == is_named(shop, right, number)
+    every item: ItemNumber {
+      ticket.decode(result).asks_for(item, :left) == is_named(shop, left, item)
+        and ticket.decode(result).asks_for(item, :right) == is_named(shop, right, item)
     }
   }
 
@@ -54,31 +54,24 @@ pub fn code_for(shop: Catalog, left: [Request], right: [Request], undecided: Boo
       and are_clear(shop, left, undecided)
       and are_clear(shop, right, undecided))
 
-  on_left = numbers_of(shop, left, :left, undecided)
-  on_right = numbers_of(shop, right, :right, undecided)
+  on_left = items_of(shop, left, :left, undecided)
+  on_right = items_of(shop, right, :right, undecided)
   ticket.encode(Order.for_pair(on_left, on_right) else fail OrderProblem.no_repairs)
 }
 
-fn numbers_of(
-  shop: Catalog,
-  requests: [Request],
-  shoe: Shoe,
-  undecided: Bool,
-) -> List<RepairNumber> {
+fn items_of(shop: Catalog, requests: [Request], shoe: Shoe, undecided: Bool) -> List<ItemNumber> {
   claim succeeds == are_clear(shop, requests, undecided)
   claim if succeeds {
-    every number: RepairNumber { result.has(number) == is_named(shop, requests, number) }
+    every item: ItemNumber { result.has(item) == is_named(shop, requests, item) }
   }
 
-  var numbers = List<RepairNumber>(), seen = Set<RepairNumber>()
+  var items = List<ItemNumber>(), seen = Set<RepairNumber>()
   for at, request in requests {
     invariant are_clear(shop, requests[..at], undecided)
-    invariant every number: RepairNumber {
-      numbers.has(number) == is_named(shop, requests[..at], number)
-    }
+    invariant every item: ItemNumber { items.has(item) == is_named(shop, requests[..at], item) }
 
-    invariant every number: RepairNumber {
-      seen.has(number) == any done in requests[..at] { shop.repair_called(done.repair) == number }
+    invariant every repair: RepairNumber {
+      seen.has(repair) == any done in requests[..at] { shop.repair_called(done.repair) == repair }
     }
 
     prove if are_clear(shop, requests, undecided) { request.is_clear(shop, undecided) }
@@ -87,11 +80,11 @@ fn numbers_of(
 
     // A code can't say "twice", and the second may have been meant for the other shoe.
     if not seen.add(repair) { fail OrderProblem.named_twice(request.repair, shoe) }
-    numbers.push(repair)
-    numbers.append(choices_of(shop, repair, request, shoe, undecided))
+    items.push(repair)
+    items.append(choices_of(shop, repair, request, shoe, undecided))
   }
 
-  numbers
+  items
 }
 
 fn repair_of(shop: Catalog, request: Request) -> RepairNumber {

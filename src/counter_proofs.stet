@@ -6,8 +6,8 @@ pub proof fn a_question_has_one_answer(
   shop: Catalog,
   requests: [Request],
   undecided: Bool,
-  a: ChoiceNumber,
-  b: ChoiceNumber,
+  a: ItemNumber,
+  b: ItemNumber,
 ) {
   require are_clear(shop, requests, undecided)
   require is_named(shop, requests, a), is_named(shop, requests, b)

@@ -1,16 +1,16 @@
 // What the requests for one shoe mean, and when they're clear. Only claims use this.
 part of counter
 
-pub spec fn is_named(shop: Catalog, requests: [Request], number: RepairNumber) -> Bool {
-  any request in requests { request.names(shop, number) }
+pub spec fn is_named(shop: Catalog, requests: [Request], item: ItemNumber) -> Bool {
+  any request in requests { request.names(shop, item) }
 }
 
-// The number is the request's repair, or one of the choices that were given for it.
-pub spec fn Request.names(self, shop: Catalog, number: RepairNumber) -> Bool {
+// The item is the request's repair, or one of the choices that were given for it.
+pub spec fn Request.names(self, shop: Catalog, item: ItemNumber) -> Bool {
   opaque
 
   repair = shop.repair_called(@repair) else return false
-  number == repair or any name in @choices { shop.choice_called(repair, name) == number }
+  item == repair or any name in @choices { shop.choice_called(repair, name) == item }
 }
 
 // Each request is clear by itself, and no two are for the same repair.

@@ -4,9 +4,9 @@ part main_rules, main_proofs
 import cli
 import io
 import printf
-import ./catalog { Catalog }
+import ./catalog { Catalog, ChoiceNumber, RepairNumber }
 import ./counter { Request }
-import ./order { Order, RepairNumber }
+import ./order { ItemNumber, Order }
 import ./ticket
 import ./workshop
 

@@ -6,17 +6,15 @@ proof fn clear_requests_make_sense(
   shop: Catalog,
   requests: [Request],
   undecided: Bool,
-  numbers: [RepairNumber],
+  items: [ItemNumber],
 ) {
   require counter.are_clear(shop, requests, undecided)
-  require every number: RepairNumber {
-    numbers.has(number) == counter.is_named(shop, requests, number)
-  }
+  require every item: ItemNumber { items.has(item) == counter.is_named(shop, requests, item) }
 
-  claim workshop.is_coherent(shop, numbers)
+  claim workshop.is_coherent(shop, items)
 
-  prove every a in numbers {
-    every b in numbers {
+  prove every a in items {
+    every b in items {
       if shop.is_same_question(a, b) { a == b }
     }
   } by {
@@ -25,15 +23,13 @@ proof fn clear_requests_make_sense(
 }
 
 // And what the workshop accepts for a shoe can be asked for at the counter.
-proof fn sense_makes_clear_requests(shop: Catalog, requests: [Request], numbers: [RepairNumber]) {
-  require workshop.is_coherent(shop, numbers), ask_for(shop, requests, numbers)
-  require every i in 1..numbers.size { numbers[i - 1] < numbers[i] }
+proof fn sense_makes_clear_requests(shop: Catalog, requests: [Request], items: [ItemNumber]) {
+  require workshop.is_coherent(shop, items), ask_for(shop, requests, items)
+  require every i in 1..items.size { items[i - 1] < items[i] }
   claim counter.are_clear(shop, requests, true)
-  claim every number: RepairNumber {
-    numbers.has(number) == counter.is_named(shop, requests, number)
-  }
+  claim every item: ItemNumber { items.has(item) == counter.is_named(shop, requests, item) }
 
-  repairs = workshop.repairs_among(shop, numbers)
+  repairs = workshop.repairs_among(shop, items)
   prove requests.size == repairs.size
   prove every i, repair in repairs {
     every j in 0..i { repairs[j] < repair }
@@ -42,18 +38,18 @@ proof fn sense_makes_clear_requests(shop: Catalog, requests: [Request], numbers:
   prove every i, request in requests {
     shop.repair_called(request.repair) == repairs[i]
       and request.is_clear(shop, true)
-      and every number: RepairNumber {
-        request.names(shop, number)
-          == (number == repairs[i] or choices_for(shop, repairs[i], numbers).has(number))
+      and every item: ItemNumber {
+        request.names(shop, item)
+          == (item == repairs[i] or choices_for(shop, repairs[i], items).has(item))
       }
   } by {
-    sense_makes_a_clear_request(shop, request, repairs[i], numbers)
+    sense_makes_a_clear_request(shop, request, repairs[i], items)
   }
 
-  prove every number in numbers { counter.is_named(shop, requests, number) } by {
-    repair = if shop.choices.get(number) is some(choice) { choice.repair } else { number }
+  prove every item in items { counter.is_named(shop, requests, item) } by {
+    repair = if shop.choices.get(item) is some(choice) { choice.repair } else { item }
     prove repairs.has(repair)
-    if repairs.find(repair) is some(i) { prove requests[i].names(shop, number) }
+    if repairs.find(repair) is some(i) { prove requests[i].names(shop, item) }
   }
 }
 
@@ -61,19 +57,18 @@ proof fn sense_makes_a_clear_request(
   shop: Catalog,
   request: Request,
   repair: RepairNumber,
-  numbers: [RepairNumber],
+  items: [ItemNumber],
 ) {
-  require workshop.is_coherent(shop, numbers), asks_for(shop, request, repair, numbers)
-  require every i in 1..numbers.size { numbers[i - 1] < numbers[i] }
+  require workshop.is_coherent(shop, items), asks_for(shop, request, repair, items)
+  require every i in 1..items.size { items[i - 1] < items[i] }
   claim shop.repair_called(request.repair) == repair and request.is_clear(shop, true)
-  claim every number: RepairNumber {
-    request.names(shop, number)
-      == (number == repair or choices_for(shop, repair, numbers).has(number))
+  claim every item: ItemNumber {
+    request.names(shop, item) == (item == repair or choices_for(shop, repair, items).has(item))
   }
 
-  made = choices_for(shop, repair, numbers)
+  made = choices_for(shop, repair, items)
   prove every i, name in request.choices { shop.choice_called(repair, name) == made[i] }
-  prove every i, number in made {
-    every j in 0..i { made[j] < number }
+  prove every i, choice in made {
+    every j in 0..i { made[j] < choice }
   }
 }

@@ -65,8 +65,8 @@ spec fn is_answer(shop: Catalog, command: Command, output: [u8]) -> Bool {
   }
 }
 
-spec fn mentions(shop: Catalog, arguments: [Text], repair: RepairNumber) -> Bool {
-  counter.is_named(shop, requests_in(arguments), repair)
+spec fn names_item(shop: Catalog, arguments: [Text], item: ItemNumber) -> Bool {
+  counter.is_named(shop, requests_in(arguments), item)
 }
 
 // The output is one line, with a code for just the repairs and choices that were typed for each
@@ -76,10 +76,10 @@ spec fn is_code_for(shop: Catalog, typed: Encode, output: Str) -> Bool {
 
   code = output.strip_suffix("\n") else return false
   order = ticket.decode(code) catch _ { return false }
-  ticket.is_in_capitals(code) and every repair: RepairNumber {
-    on_both = mentions(shop, typed.both, repair)
-    order.asks_for(repair, :left) == (on_both or mentions(shop, typed.left, repair))
-      and order.asks_for(repair, :right) == (on_both or mentions(shop, typed.right, repair))
+  ticket.is_in_capitals(code) and every item: ItemNumber {
+    on_both = names_item(shop, typed.both, item)
+    order.asks_for(item, :left) == (on_both or names_item(shop, typed.left, item))
+      and order.asks_for(item, :right) == (on_both or names_item(shop, typed.right, item))
   }
 }
 
@@ -98,8 +98,8 @@ spec fn is_clear(shop: Catalog, typed: Encode) -> Bool {
 // The code is valid, and what it holds for each shoe makes sense by the list.
 spec fn is_readable(shop: Catalog, code: Str) -> Bool {
   order = ticket.decode(code) catch _ { return false }
-  workshop.is_coherent(shop, order.repairs_on(:left))
-    and workshop.is_coherent(shop, order.repairs_on(:right))
+  workshop.is_coherent(shop, order.items_on(:left))
+    and workshop.is_coherent(shop, order.items_on(:right))
 }
 
 // The output is the lines for the order's work, each ending in a line break.
@@ -119,17 +119,17 @@ pub proof fn the_workshop_reads_what_was_typed(
   shop: Catalog,
   typed: Encode,
   together: Bool,
-  repair: RepairNumber,
+  item: ItemNumber,
 ) {
   claim if encode(shop, typed) returns line {
     line.strip_suffix("\n") is some(code)
       and ticket.decode(code) returns order
       and decode(shop, code, together) returns output
       and shows(shop, order, together, output)
-      and order.repairs_on(:left).has(repair)
-        == (mentions(shop, typed.left, repair) or mentions(shop, typed.both, repair))
-      and order.repairs_on(:right).has(repair)
-        == (mentions(shop, typed.right, repair) or mentions(shop, typed.both, repair))
+      and order.items_on(:left).has(item)
+        == (names_item(shop, typed.left, item) or names_item(shop, typed.both, item))
+      and order.items_on(:right).has(item)
+        == (names_item(shop, typed.right, item) or names_item(shop, typed.both, item))
   }
 
   if encode(shop, typed) returns line
@@ -141,13 +141,13 @@ pub proof fn the_workshop_reads_what_was_typed(
       shop,
       requests_in(typed.left) + both,
       typed.undecided,
-      order.repairs_on(:left),
+      order.items_on(:left),
     )
     clear_requests_make_sense(
       shop,
       requests_in(typed.right) + both,
       typed.undecided,
-      order.repairs_on(:right),
+      order.items_on(:right),
     )
     prove is_readable(shop, code)
   }
@@ -164,48 +164,48 @@ pub proof fn an_accepted_code_would_be_written(
 ) {
   claim if decode(shop, code, together) succeeds
       and ticket.decode(code) returns order
-      and ask_for(shop, left, order.repairs_on(:left))
-      and ask_for(shop, right, order.repairs_on(:right)) {
+      and ask_for(shop, left, order.items_on(:left))
+      and ask_for(shop, right, order.items_on(:right)) {
     counter.code_for(shop, left, right, true) returns written
       and written.bytes == code.bytes.map(character => character.upper_ascii())
   }
 
   if decode(shop, code, together) succeeds
       and ticket.decode(code) returns order
-      and ask_for(shop, left, order.repairs_on(:left))
-      and ask_for(shop, right, order.repairs_on(:right)) {
-    sense_makes_clear_requests(shop, left, order.repairs_on(:left))
-    sense_makes_clear_requests(shop, right, order.repairs_on(:right))
-    prove order.repairs_on(:left).has(order.jobs[0].repair)
-      or order.repairs_on(:right).has(order.jobs[0].repair)
+      and ask_for(shop, left, order.items_on(:left))
+      and ask_for(shop, right, order.items_on(:right)) {
+    sense_makes_clear_requests(shop, left, order.items_on(:left))
+    sense_makes_clear_requests(shop, right, order.items_on(:right))
+    prove order.items_on(:left).has(order.jobs[0].item)
+      or order.items_on(:right).has(order.jobs[0].item)
     prove left.size + right.size > 0
     if counter.code_for(shop, left, right, true) returns written
         and ticket.decode(written) returns same {
-      order.is_settled_by_its_repairs(same)
+      order.is_settled_by_its_items(same)
       prove ticket.spells(written, ticket.symbols_for(order))
     }
   }
 }
 
-// There's a request for each repair among the numbers, by its name in the list, with the names of
+// There's a request for each repair among the items, by its name in the list, with the names of
 // its choices among them.
-spec fn ask_for(shop: Catalog, requests: [Request], numbers: [RepairNumber]) -> Bool {
+spec fn ask_for(shop: Catalog, requests: [Request], items: [ItemNumber]) -> Bool {
   opaque
 
-  repairs = workshop.repairs_among(shop, numbers)
+  repairs = workshop.repairs_among(shop, items)
   requests.size == repairs.size
-    and every i, number in repairs { asks_for(shop, requests[i], number, numbers) }
+    and every i, number in repairs { asks_for(shop, requests[i], number, items) }
 }
 
 spec fn asks_for(
   shop: Catalog,
   request: Request,
   repair: RepairNumber,
-  numbers: [RepairNumber],
+  items: [ItemNumber],
 ) -> Bool {
   opaque
 
-  made = choices_for(shop, repair, numbers)
+  made = choices_for(shop, repair, items)
   shop.repair(repair) is some(listed)
     and request.repair == listed.name
     and request.choices.size == made.size
@@ -214,10 +214,6 @@ spec fn asks_for(
     }
 }
 
-spec fn choices_for(
-  shop: Catalog,
-  repair: RepairNumber,
-  numbers: [RepairNumber],
-) -> [RepairNumber] {
-  numbers.filter(number => shop.choices.get(number) is some(choice) and choice.repair == repair)
+spec fn choices_for(shop: Catalog, repair: RepairNumber, items: [ItemNumber]) -> [ChoiceNumber] {
+  items.filter(item => shop.choices.get(item) is some(choice) and choice.repair == repair)
 }

@@ -1,10 +1,8 @@
-// What's to be done to a pair of shoes, with each repair known only by its number.
+// What's to be done to a pair of shoes, with each repair and each choice known only by its number.
 
-pub type RepairNumber = Int where it >= 1
-
-// A code holds a choice just as if it were a repair, and only the shop's list tells them apart. So
-// an Order's repairs include its choices.
-pub type ChoiceNumber = RepairNumber
+// An item is a repair or a choice. A code holds both alike, and only the shop's list tells them
+// apart.
+pub type ItemNumber = Int where it >= 1
 
 pub type Shoe = left | right
 
@@ -17,75 +15,75 @@ table includes(shoes: Shoes, shoe: Shoe) -> Bool {
   _               | _      => false
 }
 
-pub data Job { repair: RepairNumber, shoes: Shoes }
+pub data Job { item: ItemNumber, shoes: Shoes }
 
-// The jobs are sorted, so that the same repairs always make the same order, and so the same code.
+// The jobs are sorted, so that the same items always make the same order, and so the same code.
 pub data Order { jobs: List<Job> }
-  where jobs.size > 0, every i in 1..jobs.size { jobs[i - 1].repair < jobs[i].repair }
+  where jobs.size > 0, every i in 1..jobs.size { jobs[i - 1].item < jobs[i].item }
 
-// Returns none if neither shoe has a repair.
-pub fn Order.for_pair(left: [RepairNumber], right: [RepairNumber]) -> Order? {
+// Returns none if neither shoe has an item.
+pub fn Order.for_pair(left: [ItemNumber], right: [ItemNumber]) -> Order? {
   claim (result is none) == (left.is_empty() and right.is_empty())
   claim if result is some(order) {
-    every repair: RepairNumber {
-      order.asks_for(repair, :left) == left.has(repair)
-        and order.asks_for(repair, :right) == right.has(repair)
+    every item: ItemNumber {
+      order.asks_for(item, :left) == left.has(item)
+        and order.asks_for(item, :right) == right.has(item)
     }
   }
 
   on_left = Set.of(left)
   on_right = Set.of(right)
-  repairs = on_left.union(on_right).keys().sorted()
-  if repairs.is_empty() { return none }
+  items = on_left.union(on_right).keys().sorted()
+  if items.is_empty() { return none }
 
-  jobs = repairs.map(repair => {
-    shoes: Shoes = if not on_right.has(repair) {
+  jobs = items.map(item => {
+    shoes: Shoes = if not on_right.has(item) {
       :left
-    } else if on_left.has(repair) {
+    } else if on_left.has(item) {
       :both
     } else {
       :right
     }
 
-    Job { repair, shoes }
+    Job { item, shoes }
   })
 
   Order { jobs }
 }
 
-pub fn Order.repairs_on(self, shoe: Shoe) -> List<RepairNumber> {
-  claim every repair: RepairNumber { result.has(repair) == @asks_for(repair, shoe) }
+pub fn Order.items_on(self, shoe: Shoe) -> List<ItemNumber> {
+  claim every item: ItemNumber { result.has(item) == @asks_for(item, shoe) }
   claim every i in 1..result.size { result[i - 1] < result[i] }
 
-  @jobs.filter(job => includes(job.shoes, shoe)).map(job => job.repair)
+  @jobs.filter(job => includes(job.shoes, shoe)).map(job => job.item)
 }
 
-pub spec fn Order.asks_for(self, repair: RepairNumber, shoe: Shoe) -> Bool {
+pub spec fn Order.asks_for(self, item: ItemNumber, shoe: Shoe) -> Bool {
   just_that_shoe: Shoes = if shoe is :left { :left } else { :right }
   any job in @jobs {
-    job.repair == repair and (job.shoes == just_that_shoe or job.shoes is :both)
+    job.item == item and (job.shoes == just_that_shoe or job.shoes is :both)
   }
 }
 
-// Two orders are the same if they ask for the same repairs on each shoe.
-pub proof fn Order.is_settled_by_its_repairs(self, other: Order) {
-  require every repair: RepairNumber {
-    @asks_for(repair, :left) == other.asks_for(repair, :left)
-      and @asks_for(repair, :right) == other.asks_for(repair, :right)
+// Two orders are the same if they ask for the same items on each shoe.
+pub proof fn Order.is_settled_by_its_items(self, other: Order) {
+  require every item: ItemNumber {
+    @asks_for(item, :left) == other.asks_for(item, :left)
+      and @asks_for(item, :right) == other.asks_for(item, :right)
   }
 
   claim self == other
 
   // What's asked for on the two shoes settles a job's `shoes`, so each order has the other's jobs.
   prove every job in @jobs { other.jobs.has(job) } by {
-    prove @asks_for(job.repair, :left) == (job.shoes is not :right)
-    prove @asks_for(job.repair, :right) == (job.shoes is not :left)
+    prove @asks_for(job.item, :left) == (job.shoes is not :right)
+    prove @asks_for(job.item, :right) == (job.shoes is not :left)
   }
 
   prove every job in other.jobs { @jobs.has(job) } by {
-    prove other.asks_for(job.repair, :left) == (job.shoes is not :right)
-    prove other.asks_for(job.repair, :right) == (job.shoes is not :left)
+    prove other.asks_for(job.item, :left) == (job.shoes is not :right)
+    prove other.asks_for(job.item, :right) == (job.shoes is not :left)
   }
 
-  same_members_sorted(@jobs, other.jobs, (a, b) => a.repair < b.repair)
+  same_members_sorted(@jobs, other.jobs, (a, b) => a.item < b.item)
 }

@@ -2,7 +2,7 @@
 part packing_proofs
 
 import ./alphabet { Symbol, radix }
-import ./order { Job, Order, RepairNumber, Shoes }
+import ./order { Job, Order, ItemNumber, Shoes }
 
 // A job's last symbol holds its shoes and the low digit of its gap. The symbols that this leaves
 // over are the digits of the prefix, which holds the rest of the gap.
@@ -18,10 +18,10 @@ pub fn pack(order: Order) -> List<Symbol> {
   for at, job in order.jobs {
     invariant body == body_of(order.jobs[..at]) and previous == last_number(order.jobs[..at])
 
-    gap = job.repair - previous - 1
+    gap = job.item - previous - 1
     body.append(prefix_symbols(gap / gap_radix))
     body.push(shoe_choices * (gap % gap_radix) + Int(job.shoes))
-    previous = job.repair
+    previous = job.item
   }
 
   body
@@ -43,7 +43,7 @@ fn prefix_symbols(prefix: Int) -> List<Symbol> {
 }
 
 // Returns none if no order has this body: it's empty, it stops in the middle of a job, or it counts
-// past the largest repair number.
+// past the largest item number.
 pub fn unpack(body: [Symbol]) -> Order? {
   claim every order: Order { (result == order) == (body == body_of(order.jobs)) } by {
     reads_back(order.jobs)
@@ -60,9 +60,9 @@ pub fn unpack(body: [Symbol]) -> Order? {
       prefix = try Int.of(i128(prefix) * prefix_radix + symbol - first_prefix_symbol + 1)
     } else {
       gap = i128(prefix) * gap_radix + symbol / shoe_choices
-      repair = try RepairNumber.of(previous + gap + 1)
-      jobs.push(Job { repair, shoes: Shoes.all[symbol % shoe_choices] })
-      previous = repair
+      item = try ItemNumber.of(previous + gap + 1)
+      jobs.push(Job { item, shoes: Shoes.all[symbol % shoe_choices] })
+      previous = item
       prefix = 0
     }
   }
@@ -77,7 +77,7 @@ pub spec fn body_of(jobs: [Job]) -> [Symbol] {
 
   job = jobs.last() else return []
   earlier = jobs[..jobs.size - 1]
-  gap = job.repair - last_number(earlier) - 1
+  gap = job.item - last_number(earlier) - 1
   shoes = match job.shoes {
     :left => 0
     :right => 1
@@ -91,4 +91,4 @@ pub spec fn prefix_of(n: Int) -> [Symbol] {
   if n <= 0 { [] } else { prefix_of((n - 1) / 5) + [18 + (n - 1) % 5] }
 }
 
-pub spec fn last_number(jobs: [Job]) -> Int { jobs.last()?.repair else 0 }
+pub spec fn last_number(jobs: [Job]) -> Int { jobs.last()?.item else 0 }

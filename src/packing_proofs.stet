@@ -16,13 +16,13 @@ spec fn read(symbols: [Symbol]) -> Reading? {
     return Reading { jobs: before.jobs, prefix }
   }
 
-  repair = last_number(before.jobs) + 6 * before.prefix + symbol / 3 + 1
-  if repair > Int.max_value() { return none }
-  Reading { jobs: before.jobs + [Job { repair, shoes: Shoes.all[symbol % 3] }], prefix: 0 }
+  item = last_number(before.jobs) + 6 * before.prefix + symbol / 3 + 1
+  if item > Int.max_value() { return none }
+  Reading { jobs: before.jobs + [Job { item, shoes: Shoes.all[symbol % 3] }], prefix: 0 }
 }
 
 spec fn is_ascending(jobs: [Job]) -> Bool {
-  every i in 1..jobs.size { jobs[i - 1].repair < jobs[i].repair }
+  every i in 1..jobs.size { jobs[i - 1].item < jobs[i].item }
 }
 
 proof fn unreadable_start(symbols: [Symbol], size: Int) {
@@ -49,7 +49,7 @@ proof fn reads_back(jobs: [Job]) {
   if jobs.last() is some(job) {
     earlier = jobs[..jobs.size - 1]
     reads_back(earlier)
-    prefix_reads_back(body_of(earlier), earlier, (job.repair - last_number(earlier) - 1) / 6)
+    prefix_reads_back(body_of(earlier), earlier, (job.item - last_number(earlier) - 1) / 6)
   }
 }
 

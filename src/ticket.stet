@@ -1,7 +1,7 @@
 // A whole ticket code, as it's written and typed (FORMAT.md, "Reading a code").
 import ./alphabet { Symbol, character_of, symbol_of }
 import ./checks
-import ./order { Order, RepairNumber }
+import ./order { Order, ItemNumber }
 import ./packing
 
 // A position counts characters, from 1.
@@ -34,11 +34,11 @@ pub fn decode(code: Str) -> Order {
   packing.unpack(body) else fail Rejection.not_an_order
 }
 
-// Rule 1: a code reads back as exactly the repairs that went in, each on the correct shoe.
-pub proof fn repairs_come_back(left: [RepairNumber], right: [RepairNumber], repair: RepairNumber) {
+// Rule 1: a code reads back as exactly the items that went in, each on the correct shoe.
+pub proof fn items_come_back(left: [ItemNumber], right: [ItemNumber], item: ItemNumber) {
   claim if Order.for_pair(left, right) is some(order) {
-    decode(encode(order)).repairs_on(:left).has(repair) == left.has(repair)
-      and decode(encode(order)).repairs_on(:right).has(repair) == right.has(repair)
+    decode(encode(order)).items_on(:left).has(item) == left.has(item)
+      and decode(encode(order)).items_on(:right).has(item) == right.has(item)
   }
 }
 

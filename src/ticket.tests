@@ -1,5 +1,5 @@
-fn code_for(left: [RepairNumber], right: [RepairNumber]) -> Text {
-  encode(Order.for_pair(left, right) else panic("the order has repairs"))
+fn code_for(left: [ItemNumber], right: [ItemNumber]) -> Text {
+  encode(Order.for_pair(left, right) else panic("the order has items"))
 }
 
 // The examples in FORMAT.md.
@@ -24,8 +24,8 @@ test "each reason to reject a code" {
 }
 
 test "a code reads back, and every slip in it is rejected" (
-  left: List<RepairNumber>,
-  right: List<RepairNumber>,
+  left: List<ItemNumber>,
+  right: List<ItemNumber>,
 ) {
   order = Order.for_pair(left.first_items(4), right.first_items(4)) else return
   code = encode(order)

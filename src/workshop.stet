@@ -2,8 +2,8 @@
 part workshop_rules, workshop_proofs
 
 import unicode
-import ./catalog { Catalog, QuestionKey, is_one_line }
-import ./order { ChoiceNumber, Order, RepairNumber }
+import ./catalog { Catalog, ChoiceNumber, QuestionKey, RepairNumber, is_one_line }
+import ./order { ItemNumber, Order }
 import ./ticket
 
 // The repairs that each shoe needs.
@@ -15,7 +15,7 @@ pub data Answer { question: Text, choice: Text? }
 
 pub type CodeProblem =
   | invalid(ticket.Rejection)
-  | unlisted_repair(RepairNumber)
+  | unlisted_item(ItemNumber)
   | choice_without_repair
   | two_answers
 
@@ -26,7 +26,7 @@ pub fn CodeProblem.message(self) -> Text {
     :invalid(:too_short) => "it's too short"
     :invalid(:failed_check) => "its check characters don't match the rest"
     :invalid(:not_an_order) => "it doesn't stand for any order"
-    :unlisted_repair(number) => "repair {number} isn't in the list"
+    :unlisted_item(number) => "repair {number} isn't in the list"
     :choice_without_repair => "it has a choice without its repair"
     :two_answers => "it has two answers to one question"
   }
@@ -41,33 +41,32 @@ pub fn work_for(shop: Catalog, code: Str) -> Work {
   // A valid code is turned away only if it makes no sense by the list.
   claim if ticket.decode(code) returns order {
     succeeds
-      == (is_coherent(shop, order.repairs_on(:left))
-        and is_coherent(shop, order.repairs_on(:right)))
+      == (is_coherent(shop, order.items_on(:left)) and is_coherent(shop, order.items_on(:right)))
   }
 
   order = ticket.decode(code) catch rejection { fail CodeProblem.invalid(rejection) }
   Work {
-    left: tasks_for(shop, order.repairs_on(:left)),
-    right: tasks_for(shop, order.repairs_on(:right)),
+    left: tasks_for(shop, order.items_on(:left)),
+    right: tasks_for(shop, order.items_on(:right)),
   }
 }
 
-// The numbers are one shoe's repairs and choices.
-fn tasks_for(shop: Catalog, numbers: [RepairNumber]) -> List<Task> {
-  claim succeeds == is_coherent(shop, numbers)
-  claim if succeeds { describes(shop, numbers, result) and are_lines(result) }
+// Returns a task for each repair among one shoe's items. The choices among them become its answers.
+fn tasks_for(shop: Catalog, items: [ItemNumber]) -> List<Task> {
+  claim succeeds == is_coherent(shop, items)
+  claim if succeeds { describes(shop, items, result) and are_lines(result) }
 
-  chosen = choices_among(shop, numbers)
+  chosen = choices_among(shop, items)
   var tasks = List<Task>()
-  for at, number in numbers {
-    invariant tasks.size == repairs_among(shop, numbers[..at]).size
-    invariant every i, done in repairs_among(shop, numbers[..at]) {
-      tasks[i].is_for(shop, done, numbers)
+  for at, item in items {
+    invariant tasks.size == repairs_among(shop, items[..at]).size
+    invariant every i, done in repairs_among(shop, items[..at]) {
+      tasks[i].is_for(shop, done, items)
     }
 
-    repair = shop.repair(number) else continue
-    task = Task { description: repair.description, answers: answers_for(shop, number, chosen) }
-    proof answers_are_the_shoes(shop, numbers, chosen, number, task)
+    repair = shop.repair(item) else continue
+    task = Task { description: repair.description, answers: answers_for(shop, item, chosen) }
+    proof answers_are_the_shoes(shop, items, chosen, item, task)
     tasks.push(task)
   }
 
@@ -75,26 +74,24 @@ fn tasks_for(shop: Catalog, numbers: [RepairNumber]) -> List<Task> {
 }
 
 // Returns the choice that was made for each question that has one.
-fn choices_among(shop: Catalog, numbers: [RepairNumber]) -> Map<QuestionKey, ChoiceNumber> {
-  claim succeeds == is_coherent(shop, numbers)
-  claim if succeeds { has_just_choices(result, shop, numbers) }
+fn choices_among(shop: Catalog, items: [ItemNumber]) -> Map<QuestionKey, ChoiceNumber> {
+  claim succeeds == is_coherent(shop, items)
+  claim if succeeds { has_just_choices(result, shop, items) }
 
-  on_shoe = Set.of(numbers)
+  on_shoe = Set.of(items)
   var chosen = Map<QuestionKey, ChoiceNumber>()
-  for at, number in numbers {
-    invariant has_just_choices(chosen, shop, numbers[..at])
-    invariant every done in numbers[..at] {
+  for at, item in items {
+    invariant has_just_choices(chosen, shop, items[..at])
+    invariant every done in items[..at] {
       shop.repair(done) is not none
-        or (shop.choices.get(done) is some(choice) and numbers.has(choice.repair))
+        or (shop.choices.get(done) is some(choice) and items.has(choice.repair))
     }
 
-    if shop.repair(number) is not none { continue }
+    if shop.repair(item) is not none { continue }
 
-    choice = shop.choices.get(number) else fail CodeProblem.unlisted_repair(number)
+    choice = shop.choices.get(item) else fail CodeProblem.unlisted_item(item)
     if not on_shoe.has(choice.repair) { fail CodeProblem.choice_without_repair }
-    if chosen.get_or_insert(choice.question_key(), number) != number {
-      fail CodeProblem.two_answers
-    }
+    if chosen.get_or_insert(choice.question_key(), item) != item { fail CodeProblem.two_answers }
   }
 
   chosen

@@ -1,20 +1,20 @@
 // The lemmas behind the workshop's claims.
 part of workshop
 
-// Each choice among the numbers is there under its question, and there's nothing else.
+// Each choice among the items is there under its question, and there's nothing else.
 spec fn has_just_choices(
   chosen: Map<QuestionKey, ChoiceNumber>,
   shop: Catalog,
-  numbers: [RepairNumber],
+  items: [ItemNumber],
 ) -> Bool {
-  has_each = every number in numbers {
-    if shop.choices.get(number) is some(choice) {
-      chosen.get((choice.repair, unicode.name_key(choice.question))) == number
+  has_each = every item in items {
+    if shop.choices.get(item) is some(choice) {
+      chosen.get((choice.repair, unicode.name_key(choice.question))) == item
     }
   }
 
   has_each and every key, number in chosen {
-    numbers.has(number)
+    items.has(number)
       and shop.choices.get(number) is some(choice)
       and (choice.repair, unicode.name_key(choice.question)) == key
   }
@@ -48,30 +48,30 @@ spec fn Answer.is_from(
     }
 }
 
-// Looking a question up in `chosen` is as good as searching the shoe's numbers for its answer.
+// Looking a question up in `chosen` is as good as searching the shoe's items for its answer.
 proof fn answers_are_the_shoes(
   shop: Catalog,
-  numbers: [RepairNumber],
+  items: [ItemNumber],
   chosen: Map<QuestionKey, ChoiceNumber>,
   number: RepairNumber,
   task: Task,
 ) {
-  require has_just_choices(chosen, shop, numbers),
+  require has_just_choices(chosen, shop, items),
     are_answers_from(chosen, shop, number, task.answers)
   require shop.repair(number) is some(repair) and task.description == repair.description
-  claim task.is_for(shop, number, numbers)
+  claim task.is_for(shop, number, items)
   claim are_lines([task])
 }
 
-proof fn a_shoe_reads_as_before(before: Catalog, after: Catalog, numbers: [RepairNumber]) {
-  require after.extends(before), is_coherent(before, numbers)
-  claim is_coherent(after, numbers)
-  claim repairs_among(after, numbers) == repairs_among(before, numbers)
+proof fn a_shoe_reads_as_before(before: Catalog, after: Catalog, items: [ItemNumber]) {
+  require after.extends(before), is_coherent(before, items)
+  claim is_coherent(after, items)
+  claim repairs_among(after, items) == repairs_among(before, items)
 
   filter_same(
-    numbers,
-    number => after.repair(number) is not none,
-    number => before.repair(number) is not none,
+    items,
+    item => after.repair(item) is not none,
+    item => before.repair(item) is not none,
   )
 }
 
@@ -103,14 +103,14 @@ proof fn a_section_has_no_breaks(heading: [u8], tasks: [Task]) {
   claim every line in optional_section(heading, tasks) { not line.has('\n') }
 }
 
-proof fn no_task_is_repeated(shop: Catalog, numbers: [RepairNumber], tasks: [Task]) {
-  require describes(shop, numbers, tasks)
-  require every i in 1..numbers.size { numbers[i - 1] < numbers[i] }
+proof fn no_task_is_repeated(shop: Catalog, items: [ItemNumber], tasks: [Task]) {
+  require describes(shop, items, tasks)
+  require every i in 1..items.size { items[i - 1] < items[i] }
   claim every i, task in tasks {
     every j in 0..i { tasks[j] != task }
   }
 
-  repairs = repairs_among(shop, numbers)
+  repairs = repairs_among(shop, items)
   prove every i, repair in repairs {
     every j in 0..i { repairs[j] < repair }
   }
@@ -129,24 +129,24 @@ proof fn counted_once(tasks: [Task], task: Task) {
 proof fn same_task_means_same_work(
   shop: Catalog,
   repair: RepairNumber,
-  numbers: [RepairNumber],
+  items: [ItemNumber],
   task: Task,
   other_repair: RepairNumber,
-  other_numbers: [RepairNumber],
+  other_items: [ItemNumber],
   other_task: Task,
 ) {
-  require is_coherent(shop, numbers), task.is_for(shop, repair, numbers)
-  require is_coherent(shop, other_numbers), other_task.is_for(shop, other_repair, other_numbers)
+  require is_coherent(shop, items), task.is_for(shop, repair, items)
+  require is_coherent(shop, other_items), other_task.is_for(shop, other_repair, other_items)
   claim (task == other_task)
-    == (repair == other_repair and have_same_choices(shop, repair, numbers, other_numbers))
+    == (repair == other_repair and have_same_choices(shop, repair, items, other_items))
 
   firsts = shop.questions_of(repair)
   if repair == other_repair {
-    answers_follow_the_questions(shop, repair, numbers, task, firsts)
-    answers_follow_the_questions(shop, repair, other_numbers, other_task, firsts)
+    answers_follow_the_questions(shop, repair, items, task, firsts)
+    answers_follow_the_questions(shop, repair, other_items, other_task, firsts)
     prove every i, first in firsts {
       (task.answers[i] == other_task.answers[i]) == every number, _ in shop.choices {
-        if shop.is_same_question(first, number) { numbers.has(number) == other_numbers.has(number) }
+        if shop.is_same_question(first, number) { items.has(number) == other_items.has(number) }
       }
     }
   }
@@ -156,13 +156,13 @@ proof fn same_task_means_same_work(
 proof fn answers_follow_the_questions(
   shop: Catalog,
   repair: RepairNumber,
-  numbers: [RepairNumber],
+  items: [ItemNumber],
   task: Task,
   firsts: [ChoiceNumber],
 ) {
-  require task.is_for(shop, repair, numbers), shop.are_questions_of(repair, firsts)
+  require task.is_for(shop, repair, items), shop.are_questions_of(repair, firsts)
   claim task.answers.size == firsts.size
-    and every i, first in firsts { task.answers[i].is_for(shop, first, numbers) }
+    and every i, first in firsts { task.answers[i].is_for(shop, first, items) }
 
   prove every others: List<ChoiceNumber> {
     if shop.are_questions_of(repair, others) { identical(others, firsts) }

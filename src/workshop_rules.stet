@@ -1,70 +1,58 @@
-// What the workshop has to be shown for the numbers in a code. Only claims use this.
+// What the workshop has to be shown for the items in a code. Only claims use this.
 part of workshop
 
-// Each of a shoe's numbers is a repair, or a choice for one of its repairs, and no question has
+// Each of a shoe's items is a repair, or a choice for one of its repairs, and no question has
 // two.
-pub spec fn is_coherent(shop: Catalog, numbers: [RepairNumber]) -> Bool {
-  are_listed = every number in numbers {
-    shop.repair(number) is not none
-      or (shop.choices.get(number) is some(choice) and numbers.has(choice.repair))
+pub spec fn is_coherent(shop: Catalog, items: [ItemNumber]) -> Bool {
+  are_listed = every item in items {
+    shop.repair(item) is not none
+      or (shop.choices.get(item) is some(choice) and items.has(choice.repair))
   }
 
-  are_listed and every a in numbers {
-    every b in numbers {
+  are_listed and every a in items {
+    every b in items {
       if shop.is_same_question(a, b) { a == b }
     }
   }
 }
 
 pub spec fn Work.is_for(self, shop: Catalog, order: Order) -> Bool {
-  describes(shop, order.repairs_on(:left), @left)
-    and describes(shop, order.repairs_on(:right), @right)
+  describes(shop, order.items_on(:left), @left) and describes(shop, order.items_on(:right), @right)
 }
 
 // There's a task for each of the shoe's repairs, in order.
-pub spec fn describes(shop: Catalog, numbers: [RepairNumber], tasks: [Task]) -> Bool {
-  repairs = repairs_among(shop, numbers)
-  tasks.size == repairs.size
-    and every i, repair in repairs { tasks[i].is_for(shop, repair, numbers) }
+pub spec fn describes(shop: Catalog, items: [ItemNumber], tasks: [Task]) -> Bool {
+  repairs = repairs_among(shop, items)
+  tasks.size == repairs.size and every i, repair in repairs { tasks[i].is_for(shop, repair, items) }
 }
 
-pub spec fn repairs_among(shop: Catalog, numbers: [RepairNumber]) -> [RepairNumber] {
-  numbers.filter(number => shop.repair(number) is not none)
+pub spec fn repairs_among(shop: Catalog, items: [ItemNumber]) -> [RepairNumber] {
+  items.filter(item => shop.repair(item) is not none)
 }
 
 // The task has the repair's description, and an answer for each of its questions, in order.
-pub spec fn Task.is_for(
-  self,
-  shop: Catalog,
-  number: RepairNumber,
-  numbers: [RepairNumber],
-) -> Bool {
+pub spec fn Task.is_for(self, shop: Catalog, number: RepairNumber, items: [ItemNumber]) -> Bool {
   opaque
 
   repair = shop.repair(number) else return false
   @description == repair.description and any firsts: List<ChoiceNumber> {
     shop.are_questions_of(number, firsts)
       and @answers.size == firsts.size
-      and every i, first in firsts { @answers[i].is_for(shop, first, numbers) }
+      and every i, first in firsts { @answers[i].is_for(shop, first, items) }
   }
 }
 
 // The question is spelled as on its first choice's line. It has the name of the shoe's choice for
 // that question, and has none only if the shoe has none.
-pub spec fn Answer.is_for(
-  self,
-  shop: Catalog,
-  first: ChoiceNumber,
-  numbers: [RepairNumber],
-) -> Bool {
+pub spec fn Answer.is_for(self, shop: Catalog, first: ChoiceNumber, items: [ItemNumber]) -> Bool {
   asked = shop.choices.get(first) else return false
   @question == asked.question
     and if @choice is some(name) {
-      any number in numbers {
-        shop.is_same_question(first, number) and shop.choices[number].name == name
+      any item in items {
+        shop.is_same_question(first, item) and shop.choices[item].name == name
       }
     } else {
-      not any number in numbers { shop.is_same_question(first, number) }
+      not any item in items { shop.is_same_question(first, item) }
     }
 }
 
@@ -135,8 +123,8 @@ pub proof fn adding_choices_keeps_the_repairs(earlier: Str, later: Str, code: St
       catalog.lines_of(earlier),
       catalog.lines_of(later),
     )
-    a_shoe_reads_as_before(old_shop, new_shop, order.repairs_on(:left))
-    a_shoe_reads_as_before(old_shop, new_shop, order.repairs_on(:right))
+    a_shoe_reads_as_before(old_shop, new_shop, order.items_on(:left))
+    a_shoe_reads_as_before(old_shop, new_shop, order.items_on(:right))
   }
 }
 
@@ -151,8 +139,8 @@ pub proof fn together_keeps_each_shoes_work(shop: Catalog, order: Order, work: W
   claim is_permutation(work.on_both() + work.only_left(), work.left)
   claim is_permutation(work.on_both() + work.only_right(), work.right)
 
-  no_task_is_repeated(shop, order.repairs_on(:left), work.left)
-  no_task_is_repeated(shop, order.repairs_on(:right), work.right)
+  no_task_is_repeated(shop, order.items_on(:left), work.left)
+  no_task_is_repeated(shop, order.items_on(:right), work.right)
   permutation_partition(work.left, task => work.right.has(task), task => not work.right.has(task))
   shown = work.on_both() + work.only_right()
   prove every i, task in shown {
@@ -169,31 +157,23 @@ pub proof fn together_keeps_each_shoes_work(shop: Catalog, order: Order, work: W
 // exactly when the other has that repair too, with the same choices.
 pub proof fn a_task_is_shared_just_if_its_work_is(
   shop: Catalog,
-  numbers: [RepairNumber],
+  items: [ItemNumber],
   tasks: [Task],
-  other_numbers: [RepairNumber],
+  other_items: [ItemNumber],
   other_tasks: [Task],
 ) {
-  require is_coherent(shop, numbers), describes(shop, numbers, tasks)
-  require is_coherent(shop, other_numbers), describes(shop, other_numbers, other_tasks)
-  claim every i, repair in repairs_among(shop, numbers) {
+  require is_coherent(shop, items), describes(shop, items, tasks)
+  require is_coherent(shop, other_items), describes(shop, other_items, other_tasks)
+  claim every i, repair in repairs_among(shop, items) {
     other_tasks.has(tasks[i])
-      == (other_numbers.has(repair) and have_same_choices(shop, repair, numbers, other_numbers))
+      == (other_items.has(repair) and have_same_choices(shop, repair, items, other_items))
   } by {
-    others = repairs_among(shop, other_numbers)
+    others = repairs_among(shop, other_items)
     prove every j, other in others {
       (tasks[i] == other_tasks[j])
-        == (repair == other and have_same_choices(shop, repair, numbers, other_numbers))
+        == (repair == other and have_same_choices(shop, repair, items, other_items))
     } by {
-      same_task_means_same_work(
-        shop,
-        repair,
-        numbers,
-        tasks[i],
-        other,
-        other_numbers,
-        other_tasks[j],
-      )
+      same_task_means_same_work(shop, repair, items, tasks[i], other, other_items, other_tasks[j])
     }
   }
 }
@@ -201,8 +181,8 @@ pub proof fn a_task_is_shared_just_if_its_work_is(
 pub spec fn have_same_choices(
   shop: Catalog,
   repair: RepairNumber,
-  a: [RepairNumber],
-  b: [RepairNumber],
+  a: [ItemNumber],
+  b: [ItemNumber],
 ) -> Bool {
   every number, choice in shop.choices {
     if choice.repair == repair { a.has(number) == b.has(number) }

@@ -34,7 +34,7 @@ const documented = Figures {
 fn Tally.add(edit self, slip: Str) {
   @tried += 1
   order = ticket.decode(slip) catch _ { return }
-  if order.jobs.all(job => job.repair <= listed_repairs) { @passed += 1 }
+  if order.jobs.all(job => job.item <= listed_repairs) { @passed += 1 }
 }
 
 fn Figures.add_slips_in(edit self, code: Str) {
@@ -68,9 +68,9 @@ fn Figures.add_slips_in(edit self, code: Str) {
 
 // Tries each order that has these jobs and then one or more others.
 fn Figures.add_orders_after(edit self, earlier: [Job]) {
-  for repair in (earlier.last()?.repair else 0) + 1..=listed_repairs {
+  for repair in (earlier.last()?.item else 0) + 1..=listed_repairs {
     for shoes in Shoes.all {
-      jobs = (copy earlier) + [Job { repair, shoes }]
+      jobs = (copy earlier) + [Job { item: repair, shoes }]
       @add_slips_in(ticket.encode(Order { jobs }))
       if jobs.size < most_jobs { @add_orders_after(jobs) }
     }
