@@ -14,7 +14,7 @@ pub data Repair { name: Text, description: Text }
 
 pub type Catalog {
   repairs: Map<RepairNumber, Repair> = Map(),
-  by_name: Map<Text, RepairNumber> = Map(),
+  by_repair_name: Map<Text, RepairNumber> = Map(),
   by_description: Map<Text, RepairNumber> = Map(),
   pub readonly choices: Map<ChoiceNumber, Choice> = Map(),
   by_choice_name: Map<(RepairNumber, Text), ChoiceNumber> = Map(),
@@ -23,12 +23,14 @@ pub type Catalog {
   questions: Map<RepairNumber, Map<Text, ChoiceNumber>> = Map(),
 }
   // A name leads to the repair of that name.
-  claim every key, number in @by_name {
+  claim every key, number in @by_repair_name {
     @repairs.get(number) is some(repair) and unicode.name_key(repair.name) == key
   }
 
   // Every repair can be found by its name.
-  claim every number, repair in @repairs { @by_name.get(unicode.name_key(repair.name)) == number }
+  claim every number, repair in @repairs {
+    @by_repair_name.get(unicode.name_key(repair.name)) == number
+  }
 
   // The same goes for descriptions, so no two repairs share one, even in another case.
   claim every key, number in @by_description {
@@ -79,12 +81,12 @@ pub spec fn is_one_line(text: [u8]) -> Bool {
 
 pub table LineProblem    | message: Str {
   inner_line_break       | "it has a line break inside it, such as a lone CR, but lines have to end with LF or CR LF"
-  malformed              | "expected a number, a name, a colon and a description, as in \"1 heel: new heel\""
-  bad_number             | "a repair's number has to be a whole number from 1 to 9223372036854775807"
-  comma_in_name          | "a name can't have a comma, since commas separate the repairs in an order"
-  unprintable            | "a name or a description can't have a control character"
-  repeated_number        | "an earlier repair has the same number"
-  repeated_name          | "an earlier repair has the same name"
+  malformed_repair       | "expected a number, a name, a colon and a description, as in \"1 heel: new heel\""
+  bad_repair_number      | "a repair's number has to be a whole number from 1 to 9223372036854775807"
+  comma_in_repair_name   | "a name can't have a comma, since commas separate the repairs in an order"
+  unprintable_repair     | "a name or a description can't have a control character"
+  repeated_repair_number | "an earlier repair has the same number"
+  repeated_repair_name   | "an earlier repair has the same name"
   repeated_description   | "an earlier repair has the same description"
   malformed_choice       | "expected a choice, as in \"choice 15 sole, material: leather\""
   bad_choice_number      | "a choice's number has to be a whole number from 1 to 9223372036854775807"
@@ -138,9 +140,9 @@ pub fn parse(text: Str) -> Catalog {
         proof adding_a_choice_keeps_up(before, catalog, lines, index, added)
       } else {
         (number, repair) = parse_repair(line)
-        proof room_means_no_clash(catalog, lines, index, number, repair)
+        proof room_for_repair_means_no_clash(catalog, lines, index, number, repair)
         spec added = repair
-        catalog.add(number, repair)
+        catalog.add_repair(number, repair)
         proof adding_a_repair_keeps_up(before, catalog, lines, index, number, added)
       }
     } catch problem {
@@ -179,15 +181,15 @@ fn split_line(line: Str) -> (Str, Str, Str)? {
 fn parse_number(digits: Str) -> ItemNumber? { ItemNumber.of(try digits.parse_digits(10)) }
 
 fn parse_repair(line: Str) -> (RepairNumber, Repair) {
-  claim succeeds == (entry_in(line) is some(entry) and entry.is_allowed())
+  claim succeeds == (repair_in(line) is some(entry) and entry.is_allowed())
   claim if succeeds {
-    entry_in(line) is some(entry) and entry.matches(result.0, result.1)
+    repair_in(line) is some(entry) and entry.matches(result.0, result.1)
   }
 
-  (digits, name, description) = split_line(line) else fail LineProblem.malformed
-  number = parse_number(digits) else fail LineProblem.bad_number
-  if name.has(',') { fail LineProblem.comma_in_name }
-  if not is_printable(name) or not is_printable(description) { fail LineProblem.unprintable }
+  (digits, name, description) = split_line(line) else fail LineProblem.malformed_repair
+  number = parse_number(digits) else fail LineProblem.bad_repair_number
+  if name.has(',') { fail LineProblem.comma_in_repair_name }
+  if not is_printable(name) or not is_printable(description) { fail LineProblem.unprintable_repair }
 
   (number, Repair { name, description })
 }
@@ -205,42 +207,42 @@ fn is_printable(text: Str) -> Bool {
   not text.chars.any(c => c.is_unsafe_to_print())
 }
 
-fn Catalog.add(edit self, number: RepairNumber, take repair: Repair) {
+fn Catalog.add_repair(edit self, number: RepairNumber, take repair: Repair) {
   proved require is_one_line(repair.description)
-  claim succeeds == (old self).has_room_for(number, repair)
+  claim succeeds == (old self).has_room_for_repair(number, repair)
   claim if succeeds { @adds_repair_to(old self, number, repair) }
 
   name = unicode.name_key(repair.name)
   description = unicode.name_key(repair.description)
-  if @repairs.has(number) { fail LineProblem.repeated_number }
+  if @repairs.has(number) { fail LineProblem.repeated_repair_number }
   if @choices.has(number) { fail LineProblem.repeated_choice_number }
-  if @by_name.has(name) { fail LineProblem.repeated_name }
+  if @by_repair_name.has(name) { fail LineProblem.repeated_repair_name }
   if @by_description.has(description) { fail LineProblem.repeated_description }
 
-  @by_name[name] = number
+  @by_repair_name[name] = number
   @by_description[description] = number
   @repairs[number] = repair
 }
 
 // Ignores case, and spaces around the name.
-pub fn Catalog.number_of(self, name: Str) -> RepairNumber? {
+pub fn Catalog.repair_number(self, name: Str) -> RepairNumber? {
   // A name is found exactly when a repair has it, and it leads to that repair.
-  claim every number: RepairNumber { (result == number) == @is_called(number, name) }
+  claim every number: RepairNumber { (result == number) == @is_repair_called(number, name) }
   claim result == @repair_called(name)
 
-  @by_name.get(unicode.name_key(name))
+  @by_repair_name.get(unicode.name_key(name))
 }
 
-// Rules use this and not `number_of`, since a proof can't suppose that code in a rule returns.
+// Rules use this and not `repair_number`, since a proof can't suppose that code in a rule returns.
 pub spec fn Catalog.repair_called(self, name: Str) -> RepairNumber? {
   opaque
 
-  claim every number: RepairNumber { (result == number) == @is_called(number, name) }
+  claim every number: RepairNumber { (result == number) == @is_repair_called(number, name) }
 
-  @by_name.get(unicode.name_key(name))
+  @by_repair_name.get(unicode.name_key(name))
 }
 
-pub spec fn Catalog.is_called(self, number: RepairNumber, name: Str) -> Bool {
+pub spec fn Catalog.is_repair_called(self, number: RepairNumber, name: Str) -> Bool {
   @repair(number) is some(repair) and unicode.name_key(repair.name) == unicode.name_key(name)
 }
 
@@ -251,8 +253,8 @@ pub fn Catalog.repair(self, number: ItemNumber) -> read Repair? { @repairs.get(n
 pub proof fn a_listed_repair_is_found(text: Str, at: Int) {
   require 0 <= at < lines_of(text).size
   claim if parse(text) returns catalog
-      and entry_in(unicode.trim(lines_of(text)[at])) is some(entry) {
-    catalog.number_of(entry.name) is some(number)
+      and repair_in(unicode.trim(lines_of(text)[at])) is some(entry) {
+    catalog.repair_number(entry.name) is some(number)
       and catalog.repair(number) is some(repair)
       and entry.matches(number, repair)
   }
@@ -262,7 +264,7 @@ pub proof fn a_listed_repair_is_found(text: Str, at: Int) {
 pub proof fn a_found_repair_is_listed(text: Str, number: RepairNumber) {
   claim if parse(text) returns catalog and catalog.repair(number) is some(repair) {
     any line in lines_of(text) {
-      entry_in(unicode.trim(line)) is some(entry) and entry.matches(number, repair)
+      repair_in(unicode.trim(line)) is some(entry) and entry.matches(number, repair)
     }
   }
 }

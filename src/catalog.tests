@@ -1,8 +1,8 @@
 test "a repair is found by its name or its number" {
   catalog = parse("1 heel: new heel\n20 Ösen: new eyelets, size: small")
-  expect catalog.number_of("heel") == 1
-  expect catalog.number_of(" öSEN ") == 20
-  expect catalog.number_of(each("hee", "heels", "1", "")) is none
+  expect catalog.repair_number("heel") == 1
+  expect catalog.repair_number(" öSEN ") == 20
+  expect catalog.repair_number(each("hee", "heels", "1", "")) is none
   expect catalog.repair(20) == Repair { name: "Ösen", description: "new eyelets, size: small" }
   expect catalog.repair(2) is none
 }
@@ -14,17 +14,17 @@ test "comments, blank lines, tabs and a file from Windows are read" {
 
 test "a bad line is refused, with its line number" {
   (line, problem) = each(
-    ("2 new sole", LineProblem.malformed),
-    ("sole: new sole", LineProblem.malformed),
-    ("2 : new sole", LineProblem.malformed),
-    ("2 sole:", LineProblem.malformed),
-    ("0 sole: new sole", LineProblem.bad_number),
-    ("-2 sole: new sole", LineProblem.bad_number),
-    ("9223372036854775808 sole: new sole", LineProblem.bad_number),
-    ("2 sole,half: new sole", LineProblem.comma_in_name),
-    ("2 sole: new\u{1B}[2J sole", LineProblem.unprintable),
-    ("01 sole: new sole", LineProblem.repeated_number),
-    ("2 HEEL: new sole", LineProblem.repeated_name),
+    ("2 new sole", LineProblem.malformed_repair),
+    ("sole: new sole", LineProblem.malformed_repair),
+    ("2 : new sole", LineProblem.malformed_repair),
+    ("2 sole:", LineProblem.malformed_repair),
+    ("0 sole: new sole", LineProblem.bad_repair_number),
+    ("-2 sole: new sole", LineProblem.bad_repair_number),
+    ("9223372036854775808 sole: new sole", LineProblem.bad_repair_number),
+    ("2 sole,half: new sole", LineProblem.comma_in_repair_name),
+    ("2 sole: new\u{1B}[2J sole", LineProblem.unprintable_repair),
+    ("01 sole: new sole", LineProblem.repeated_repair_number),
+    ("2 HEEL: new sole", LineProblem.repeated_repair_name),
     ("2 sole: New heel", LineProblem.repeated_description),
   )
 
@@ -35,8 +35,8 @@ expect parse(each("", "# Nothing yet\n")) fails :no_repairs
 
 test "an accent may be typed as one character or two, but it has to be there" {
   catalog = parse("1 \u{F6}sen: new eyelets\n2 osen: something else")
-  expect catalog.number_of(each("\u{F6}sen", "O\u{308}SEN")) == 1
-  expect catalog.number_of("osen") == 2
+  expect catalog.repair_number(each("\u{F6}sen", "O\u{308}SEN")) == 1
+  expect catalog.repair_number("osen") == 2
 }
 
 test "a repair that's commented out isn't in the list" {
@@ -52,7 +52,7 @@ test "only the first colon ends the name, and only a line's first character star
 test "the first of several bad lines is the one that's named" {
   expect parse("# Heels\n1 heel: new heel\n2 heel: old heel\nsole\n") fails :bad_line(
     3,
-    :repeated_name,
+    :repeated_repair_name,
   )
 }
 
@@ -118,11 +118,11 @@ test "a list that's accepted has just the lines that an editor shows" (
 
 test "a mark that changes the direction of text is refused" {
   mark = each("\u{200F}", "\u{202E}", "\u{2066}")
-  expect parse("1 heel: new {mark}heel") fails :bad_line(1, :unprintable)
+  expect parse("1 heel: new {mark}heel") fails :bad_line(1, :unprintable_repair)
 }
 
 test "a name can't have a control character either" {
-  expect parse("1 half\tsole: new half sole") fails :bad_line(1, :unprintable)
+  expect parse("1 half\tsole: new half sole") fails :bad_line(1, :unprintable_repair)
 }
 
 test "a choice is found by its repair and its name" {
@@ -137,8 +137,8 @@ test "a choice is found by its repair and its name" {
   expect catalog.choice_number(2, each("dye", "color", "17", "")) is none
 
   // A choice may share a repair's name, but it isn't a repair.
-  expect catalog.choice_number(14, "dye") == 20 and catalog.number_of("dye") == 14
-  expect catalog.number_of("black") is none and catalog.repair(17) is none
+  expect catalog.choice_number(14, "dye") == 20 and catalog.repair_number("dye") == 14
+  expect catalog.repair_number("black") is none and catalog.repair(17) is none
 }
 
 test "a repair may be called choice" {
@@ -153,8 +153,8 @@ test "a bad choice is refused, with its line number" {
     ("choice 16 sole, : rubber", LineProblem.malformed_choice),
     ("choice 16 sole, material: ", LineProblem.malformed_choice),
     ("choice 16 sole: material, rubber", LineProblem.malformed_choice),
-    ("Choice 16 sole, material: rubber", LineProblem.bad_number),
-    ("choice16 sole, material: rubber", LineProblem.bad_number),
+    ("Choice 16 sole, material: rubber", LineProblem.bad_repair_number),
+    ("choice16 sole, material: rubber", LineProblem.bad_repair_number),
     ("choice sole, material: rubber", LineProblem.malformed_choice),
     ("choice 0 sole, material: rubber", LineProblem.bad_choice_number),
     ("choice 9223372036854775808 sole, material: rubber", LineProblem.bad_choice_number),
@@ -167,7 +167,7 @@ test "a bad choice is refused, with its line number" {
     ("choice 16 , material: rubber", LineProblem.no_such_repair),
     ("choice 16 leather, color: black", LineProblem.no_such_repair),
     ("choice 16 heel, material: rubber", LineProblem.no_such_repair),
-    ("choice 2 sole, material: rubber", LineProblem.repeated_number),
+    ("choice 2 sole, material: rubber", LineProblem.repeated_repair_number),
     ("choice 015 sole, material: rubber", LineProblem.repeated_choice_number),
     ("15 dye: dye the leather", LineProblem.repeated_choice_number),
     ("choice 16 sole, material: leather", LineProblem.repeated_choice_name),

@@ -13,7 +13,7 @@ pub fn Choice.question_key(self) -> QuestionKey { (@repair, unicode.name_key(@qu
 data ChoiceLine { number: ChoiceNumber, repair: Text, question: Text, name: Text }
 
 fn is_choice_line(line: Str) -> Bool {
-  claim if result { entry_in(line) is none } else { choice_in(line) is none }
+  claim if result { repair_in(line) is none } else { choice_in(line) is none }
 
   line.starts_with("choice ") or line.starts_with("choice\t")
 }
@@ -49,9 +49,9 @@ fn Catalog.add_choice(edit self, take line: ChoiceLine) {
   claim succeeds == (old self).has_room_for_choice(line)
   claim if succeeds { @adds_choice_to(old self, line) }
 
-  repair = @number_of(line.repair) else fail LineProblem.no_such_repair
+  repair = @repair_number(line.repair) else fail LineProblem.no_such_repair
   name = (repair, unicode.name_key(line.name))
-  if @repairs.has(line.number) { fail LineProblem.repeated_number }
+  if @repairs.has(line.number) { fail LineProblem.repeated_repair_number }
   if @choices.has(line.number) { fail LineProblem.repeated_choice_number }
   if @by_choice_name.has(name) { fail LineProblem.repeated_choice_name }
 
@@ -88,7 +88,7 @@ pub proof fn a_listed_choice_is_found(text: Str, at: Int) {
   require 0 <= at < lines_of(text).size
   claim if parse(text) returns catalog
       and choice_in(unicode.trim(lines_of(text)[at])) is some(entry) {
-    catalog.number_of(entry.repair) is some(repair)
+    catalog.repair_number(entry.repair) is some(repair)
       and catalog.choice_number(repair, entry.name) is some(number)
       and catalog.choices.get(number) is some(choice)
       and entry.matches(catalog, number, choice)

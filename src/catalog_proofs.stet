@@ -1,15 +1,15 @@
 // The lemmas behind the catalog's claims.
 part of catalog
 
-spec fn Catalog.has_room_for(self, number: RepairNumber, repair: Repair) -> Bool {
+spec fn Catalog.has_room_for_repair(self, number: RepairNumber, repair: Repair) -> Bool {
   not @repairs.has(number)
     and not @choices.has(number)
-    and not @by_name.has(unicode.name_key(repair.name))
+    and not @by_repair_name.has(unicode.name_key(repair.name))
     and not @by_description.has(unicode.name_key(repair.description))
 }
 
 // Looking a repair up in the catalog is as good as comparing it with each earlier line.
-proof fn room_means_no_clash(
+proof fn room_for_repair_means_no_clash(
   catalog: Catalog,
   lines: [Str],
   at: Int,
@@ -18,12 +18,12 @@ proof fn room_means_no_clash(
 ) {
   require 0 <= at < lines.size, catalog.has_just(lines[..at]), not is_skipped(lines[at])
   require not shows_as_several_lines(unicode.trim(lines[at]))
-  require entry_in(unicode.trim(lines[at])) is some(entry)
+  require repair_in(unicode.trim(lines[at])) is some(entry)
     and entry.is_allowed()
     and entry.matches(number, repair)
   require choice_in(unicode.trim(lines[at])) is none
-  claim if is_sound(lines, at) { catalog.has_room_for(number, repair) }
-  claim if catalog.has_room_for(number, repair) { is_sound(lines, at) }
+  claim if is_sound(lines, at) { catalog.has_room_for_repair(number, repair) }
+  claim if catalog.has_room_for_repair(number, repair) { is_sound(lines, at) }
 }
 
 spec fn ChoiceLine.is_on(self, line: Str) -> Bool {
@@ -36,7 +36,7 @@ spec fn ChoiceLine.is_on(self, line: Str) -> Bool {
 }
 
 spec fn Catalog.has_room_for_choice(self, line: ChoiceLine) -> Bool {
-  @by_name.get(unicode.name_key(line.repair)) is some(repair)
+  @by_repair_name.get(unicode.name_key(line.repair)) is some(repair)
     and not @repairs.has(line.number)
     and not @choices.has(line.number)
     and not @by_choice_name.has((repair, unicode.name_key(line.name)))
@@ -69,7 +69,7 @@ spec fn Catalog.adds_choice_to(self, before: Catalog, line: ChoiceLine) -> Bool 
   identical(@repairs, before.repairs)
     and not before.choices.has(line.number)
     and @choices.get(line.number) is some(choice)
-    and @is_called(choice.repair, line.repair)
+    and @is_repair_called(choice.repair, line.repair)
     and choice.question == line.question
     and choice.name == line.name
     and every other: ChoiceNumber {
@@ -95,7 +95,7 @@ proof fn adding_a_repair_keeps_up(
   require 0 <= at < lines.size,
     before.has_just(lines[..at]),
     after.adds_repair_to(before, number, repair)
-  require entry_in(unicode.trim(lines[at])) is some(entry) and entry.matches(number, repair)
+  require repair_in(unicode.trim(lines[at])) is some(entry) and entry.matches(number, repair)
   require choice_in(unicode.trim(lines[at])) is none
   claim after.has_just_repairs(lines[..at + 1])
   claim after.has_just_choices(lines[..at + 1])
@@ -109,7 +109,7 @@ proof fn adding_a_choice_keeps_up(
   line: ChoiceLine,
 ) {
   require 0 <= at < lines.size, before.has_just(lines[..at]), after.adds_choice_to(before, line)
-  require line.is_on(unicode.trim(lines[at])), entry_in(unicode.trim(lines[at])) is none
+  require line.is_on(unicode.trim(lines[at])), repair_in(unicode.trim(lines[at])) is none
   claim after.has_just_repairs(lines[..at + 1])
   claim after.has_just_choices(lines[..at + 1])
 }

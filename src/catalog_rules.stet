@@ -1,18 +1,18 @@
 // What the lines of a list mean (README.md, "The list of repairs"). Only claims use this.
 part of catalog
 
-pub spec data Entry { number: Int, name: Text, description: Text }
+pub spec data RepairEntry { number: Int, name: Text, description: Text }
 pub spec data ChoiceEntry { number: Int, repair: Text, question: Text, name: Text }
 
 pub spec fn lines_of(text: Str) -> [Str] { text.trim_prefix("\u{FEFF}").lines() }
 
 // Reads `NUMBER NAME: DESCRIPTION`. This is none for any other line, such as a comment.
-pub spec fn entry_in(line: Str) -> Entry? {
+pub spec fn repair_in(line: Str) -> RepairEntry? {
   opaque
 
   colon = try line.find(':')
   space = try line[..colon].bytes.find_where(byte => byte == ' ' or byte == '\t')
-  Entry {
+  RepairEntry {
     number: try line[..space].parse_digits(10),
     name: unicode.trim(line[space..colon]),
     description: unicode.trim(line[colon + 1..]),
@@ -24,7 +24,9 @@ pub spec fn choice_in(line: Str) -> ChoiceEntry? {
   opaque
 
   if not line.starts_with("choice ") and not line.starts_with("choice\t") { return none }
-  entry = try entry_in(unicode.trim(line[6..]))
+
+  // The rest has the form of a repair's line, with `REPAIR, QUESTION` for its name.
+  entry = try repair_in(unicode.trim(line[6..]))
   comma = try entry.name.find(',')
   ChoiceEntry {
     number: entry.number,
@@ -34,17 +36,17 @@ pub spec fn choice_in(line: Str) -> ChoiceEntry? {
   }
 }
 
-pub spec fn Entry.matches(self, number: RepairNumber, repair: Repair) -> Bool {
+pub spec fn RepairEntry.matches(self, number: RepairNumber, repair: Repair) -> Bool {
   @number == number and @name == repair.name and @description == repair.description
 }
 
-pub spec fn Entry.is_allowed(self) -> Bool {
+pub spec fn RepairEntry.is_allowed(self) -> Bool {
   @number >= 1 and is_legible(@name) and is_legible(@description) and not @name.has(',')
 }
 
 pub spec fn ChoiceEntry.matches(self, shop: Catalog, number: Int, choice: Choice) -> Bool {
   @number == number
-    and shop.is_called(choice.repair, @repair)
+    and shop.is_repair_called(choice.repair, @repair)
     and @question == choice.question
     and @name == choice.name
 }
@@ -68,14 +70,14 @@ pub spec fn Catalog.has_just(self, lines: [Str]) -> Bool {
 
 pub spec fn Catalog.has_just_repairs(self, lines: [Str]) -> Bool {
   has_each_line = every line in lines {
-    if entry_in(unicode.trim(line)) is some(entry) {
+    if repair_in(unicode.trim(line)) is some(entry) {
       @repairs.get(entry.number) is some(repair) and entry.matches(entry.number, repair)
     }
   }
 
   has_each_line and every number, repair in @repairs {
     any line in lines {
-      entry_in(unicode.trim(line)) is some(entry) and entry.matches(number, repair)
+      repair_in(unicode.trim(line)) is some(entry) and entry.matches(number, repair)
     }
   }
 }
@@ -114,7 +116,7 @@ pub spec fn is_sound(lines: [Str], at: Int) -> Bool {
   if shows_as_several_lines(line) { return false }
   if is_skipped(lines[at]) { return true }
   if choice_in(line) is some(entry) { return entry.is_allowed() and entry.may_follow(lines[..at]) }
-  entry_in(line) is some(entry) and entry.is_allowed() and entry.may_follow(lines[..at])
+  repair_in(line) is some(entry) and entry.is_allowed() and entry.may_follow(lines[..at])
 }
 
 // An editor may start a new line at any of these, as well as at LF.
@@ -124,21 +126,21 @@ pub spec fn shows_as_several_lines(line: Str) -> Bool {
   line.chars.any(c => Int(c) is 0x0B | 0x0C | 0x0D | 0x85 | 0x2028 | 0x2029)
 }
 
-pub spec fn Entry.may_follow(self, lines: [Str]) -> Bool {
+pub spec fn RepairEntry.may_follow(self, lines: [Str]) -> Bool {
   not any line in lines {
-    (entry_in(unicode.trim(line)) is some(other) and @clashes_with(other))
+    (repair_in(unicode.trim(line)) is some(other) and @clashes_with(other))
       or (choice_in(unicode.trim(line)) is some(other) and @number == other.number)
   }
 }
 
 pub spec fn ChoiceEntry.may_follow(self, lines: [Str]) -> Bool {
   has_its_repair = any line in lines {
-    entry_in(unicode.trim(line)) is some(other)
+    repair_in(unicode.trim(line)) is some(other)
       and unicode.name_key(other.name) == unicode.name_key(@repair)
   }
 
   has_its_repair and not any line in lines {
-    (entry_in(unicode.trim(line)) is some(other) and @number == other.number)
+    (repair_in(unicode.trim(line)) is some(other) and @number == other.number)
       or (choice_in(unicode.trim(line)) is some(other) and @clashes_with(other))
   }
 }
@@ -147,7 +149,7 @@ pub spec fn is_skipped(line: Str) -> Bool {
   unicode.trim(line).size == 0 or unicode.trim(line)[0] == '#'
 }
 
-pub spec fn Entry.clashes_with(self, other: Entry) -> Bool {
+pub spec fn RepairEntry.clashes_with(self, other: RepairEntry) -> Bool {
   @number == other.number
     or unicode.name_key(@name) == unicode.name_key(other.name)
     or unicode.name_key(@description) == unicode.name_key(other.description)
@@ -162,7 +164,7 @@ pub spec fn ChoiceEntry.clashes_with(self, other: ChoiceEntry) -> Bool {
 // The later list has all the earlier one's lines, and none of its new lines is a repair.
 pub spec fn adds_only_choices(earlier: [Str], later: [Str]) -> Bool {
   (every line in earlier { later.has(line) })
-    and every line in later { earlier.has(line) or entry_in(unicode.trim(line)) is none }
+    and every line in later { earlier.has(line) or repair_in(unicode.trim(line)) is none }
 }
 
 // It has the same repairs as the earlier catalog, and all of its choices.

@@ -96,7 +96,7 @@ fn repair_of(shop: Catalog, request: Request) -> RepairNumber {
     fail OrderProblem.unknown_name("{request.repair}:{request.choices.join(":")}")
   }
 
-  shop.number_of(request.repair) else fail OrderProblem.unknown_name(request.repair)
+  shop.repair_number(request.repair) else fail OrderProblem.unknown_name(request.repair)
 }
 
 fn choices_of(

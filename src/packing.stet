@@ -6,9 +6,9 @@ import ./order { Job, Order, ItemNumber, Shoes }
 
 // A job's last symbol holds its shoes and the low digit of its gap. The symbols that this leaves
 // over are the digits of the prefix, which holds the rest of the gap.
-const shoe_choices = 3
+const shoes_radix = 3
 const gap_radix = 6
-const first_prefix_symbol = shoe_choices * gap_radix
+const first_prefix_symbol = shoes_radix * gap_radix
 const prefix_radix = radix - first_prefix_symbol
 
 pub fn pack(order: Order) -> List<Symbol> {
@@ -20,7 +20,7 @@ pub fn pack(order: Order) -> List<Symbol> {
 
     gap = job.item - previous - 1
     body.append(prefix_symbols(gap / gap_radix))
-    body.push(shoe_choices * (gap % gap_radix) + Int(job.shoes))
+    body.push(shoes_radix * (gap % gap_radix) + Int(job.shoes))
     previous = job.item
   }
 
@@ -59,9 +59,9 @@ pub fn unpack(body: [Symbol]) -> Order? {
     if symbol >= first_prefix_symbol {
       prefix = try Int.of(i128(prefix) * prefix_radix + symbol - first_prefix_symbol + 1)
     } else {
-      gap = i128(prefix) * gap_radix + symbol / shoe_choices
+      gap = i128(prefix) * gap_radix + symbol / shoes_radix
       item = try ItemNumber.of(previous + gap + 1)
-      jobs.push(Job { item, shoes: Shoes.all[symbol % shoe_choices] })
+      jobs.push(Job { item, shoes: Shoes.all[symbol % shoes_radix] })
       previous = item
       prefix = 0
     }
