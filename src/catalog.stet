@@ -42,8 +42,10 @@ pub type Catalog {
   }
 
   // A description can't start a line of its own, such as a false heading.
-  claim every _, repair in @repairs { is_one_line(repair.description) }
-  claim every _, choice in @choices { is_one_line(choice.question) and is_one_line(choice.name) }
+  claim every _, repair in @repairs { has_no_control_bytes(repair.description) }
+  claim every _, choice in @choices {
+    has_no_control_bytes(choice.question) and has_no_control_bytes(choice.name)
+  }
 
   // A choice is for a listed repair, and no number stands for both a repair and a choice.
   claim every number, choice in @choices {
@@ -75,7 +77,8 @@ pub type Catalog {
       and lowest <= number
   }
 
-pub spec fn is_one_line(text: [u8]) -> Bool {
+// A control byte is one below the space, such as LF. So this text can't end a line of the output.
+pub spec fn has_no_control_bytes(text: [u8]) -> Bool {
   every byte in text { byte >= ' ' }
 }
 
@@ -105,7 +108,7 @@ pub fn parse(text: Str) -> Catalog {
 
   // Rule 8: no line is hidden inside another, not even in a comment.
   claim if succeeds {
-    every line in lines_of(text) { not shows_as_several_lines(unicode.trim(line)) }
+    every line in lines_of(text) { not hides_a_line(unicode.trim(line)) }
   }
 
   // A list is accepted if it keeps the rules, and otherwise its first bad line is named.
@@ -124,7 +127,7 @@ pub fn parse(text: Str) -> Catalog {
     invariant catalog.repairs.is_empty() == every line in lines[..index] { is_skipped(line) }
 
     line = unicode.trim(untrimmed)
-    if has_line_break(line) { fail InvalidList.bad_line(index + 1, :inner_line_break) }
+    if has_break_other_than_lf(line) { fail InvalidList.bad_line(index + 1, :inner_line_break) }
     if line.is_empty() or line.starts_with("#") {
       proof skipping_keeps_up(catalog, lines, index)
       continue
@@ -158,9 +161,8 @@ pub fn parse(text: Str) -> Catalog {
   catalog
 }
 
-// The line has no LF, since the list was split at those.
-fn has_line_break(line: Str) -> Bool {
-  claim result == shows_as_several_lines(line)
+fn has_break_other_than_lf(line: Str) -> Bool {
+  claim result == hides_a_line(line)
 
   line.chars.any(c => c is '\r' | '\u{B}' | '\u{C}' | '\u{85}' | '\u{2028}' | '\u{2029}')
 }
@@ -195,7 +197,7 @@ fn parse_repair(line: Str) -> (RepairNumber, Repair) {
 }
 
 fn is_printable(text: Str) -> Bool {
-  claim if result { is_one_line(text) }
+  claim if result { has_no_control_bytes(text) }
 
   // A control byte would be a control character.
   prove every at in 0..text.size {
@@ -208,7 +210,7 @@ fn is_printable(text: Str) -> Bool {
 }
 
 fn Catalog.add_repair(edit self, number: RepairNumber, take repair: Repair) {
-  proved require is_one_line(repair.description)
+  proved require has_no_control_bytes(repair.description)
   claim succeeds == (old self).has_room_for_repair(number, repair)
   claim if succeeds { @adds_repair_to(old self, number, repair) }
 

@@ -23,7 +23,9 @@ fn parse_choice(line: Str) -> ChoiceLine {
   proved require is_choice_line(line)
   claim succeeds == (choice_in(line) is some(entry) and entry.is_allowed())
   claim if succeeds {
-    result.is_on(line) and is_one_line(result.question) and is_one_line(result.name)
+    result.is_on(line)
+      and has_no_control_bytes(result.question)
+      and has_no_control_bytes(result.name)
   }
 
   rest = unicode.trim(line["choice".size..])
@@ -45,7 +47,7 @@ fn parse_choice(line: Str) -> ChoiceLine {
 }
 
 fn Catalog.add_choice(edit self, take line: ChoiceLine) {
-  proved require is_one_line(line.question) and is_one_line(line.name)
+  proved require has_no_control_bytes(line.question) and has_no_control_bytes(line.name)
   claim succeeds == (old self).has_room_for_choice(line)
   claim if succeeds { @adds_choice_to(old self, line) }
 

@@ -17,7 +17,7 @@ proof fn room_for_repair_means_no_clash(
   repair: Repair,
 ) {
   require 0 <= at < lines.size, catalog.has_just(lines[..at]), not is_skipped(lines[at])
-  require not shows_as_several_lines(unicode.trim(lines[at]))
+  require not hides_a_line(unicode.trim(lines[at]))
   require repair_in(unicode.trim(lines[at])) is some(entry)
     and entry.is_allowed()
     and entry.matches(number, repair)
@@ -45,7 +45,7 @@ spec fn Catalog.has_room_for_choice(self, line: ChoiceLine) -> Bool {
 // The same goes for a choice.
 proof fn room_for_choice_means_no_clash(catalog: Catalog, lines: [Str], at: Int, line: ChoiceLine) {
   require 0 <= at < lines.size, catalog.has_just(lines[..at]), not is_skipped(lines[at])
-  require not shows_as_several_lines(unicode.trim(lines[at]))
+  require not hides_a_line(unicode.trim(lines[at]))
   require line.is_on(unicode.trim(lines[at]))
   claim if is_sound(lines, at) { catalog.has_room_for_choice(line) }
   claim if catalog.has_room_for_choice(line) { is_sound(lines, at) }
@@ -80,7 +80,7 @@ spec fn Catalog.adds_choice_to(self, before: Catalog, line: ChoiceLine) -> Bool 
 // After each kind of line, the catalog has just what the lines so far say.
 proof fn skipping_keeps_up(catalog: Catalog, lines: [Str], at: Int) {
   require 0 <= at < lines.size, catalog.has_just(lines[..at]), is_skipped(lines[at])
-  require not shows_as_several_lines(unicode.trim(lines[at]))
+  require not hides_a_line(unicode.trim(lines[at]))
   claim catalog.has_just(lines[..at + 1]) and is_sound(lines, at)
 }
 
@@ -130,7 +130,7 @@ proof fn lowest_choices_are_the_questions(
     lowest[i] == entry.value and questions.get(entry.key) == entry.value
   }
 
-  prove every i, entry in entries { catalog.answers(lowest[i], repair, entry.key) }
+  prove every i, entry in entries { catalog.is_choice_for(lowest[i], repair, entry.key) }
   prove every i, entry in entries {
     every j in 0..i { entries[j].key != entry.key }
   }
@@ -158,7 +158,7 @@ proof fn lowest_choices_are_the_questions(
   prove every _, first in questions { firsts.has(first) }
 }
 
-spec fn Catalog.answers(self, number: ChoiceNumber, repair: RepairNumber, key: Text) -> Bool {
+spec fn Catalog.is_choice_for(self, number: ChoiceNumber, repair: RepairNumber, key: Text) -> Bool {
   @choices.get(number) is some(choice)
     and choice.repair == repair
     and unicode.name_key(choice.question) == key

@@ -113,14 +113,14 @@ pub spec fn is_sound(lines: [Str], at: Int) -> Bool {
   require 0 <= at < lines.size
 
   line = unicode.trim(lines[at])
-  if shows_as_several_lines(line) { return false }
+  if hides_a_line(line) { return false }
   if is_skipped(lines[at]) { return true }
   if choice_in(line) is some(entry) { return entry.is_allowed() and entry.may_follow(lines[..at]) }
   repair_in(line) is some(entry) and entry.is_allowed() and entry.may_follow(lines[..at])
 }
 
-// An editor may start a new line at any of these, as well as at LF.
-pub spec fn shows_as_several_lines(line: Str) -> Bool {
+// A list is split only at LF, but an editor may start a new line at any of these too.
+pub spec fn hides_a_line(line: Str) -> Bool {
   opaque
 
   line.chars.any(c => Int(c) is 0x0B | 0x0C | 0x0D | 0x85 | 0x2028 | 0x2029)

@@ -41,8 +41,8 @@ pub fn code_for(shop: Catalog, left: [Request], right: [Request], undecided: Boo
   // The code decodes to the repairs and choices that were named for each shoe, and to no others.
   claim if succeeds {
     every item: ItemNumber {
-      ticket.decode(result).asks_for(item, :left) == is_named(shop, left, item)
-        and ticket.decode(result).asks_for(item, :right) == is_named(shop, right, item)
+      ticket.decode(result).has_item(item, :left) == is_named(shop, left, item)
+        and ticket.decode(result).has_item(item, :right) == is_named(shop, right, item)
     }
   }
 
@@ -108,7 +108,7 @@ fn choices_of(
 ) -> List<ChoiceNumber> {
   claim succeeds
     == (are_answers(shop, repair, request.choices)
-      and (undecided or answer_all(shop, repair, request.choices)))
+      and (undecided or answer_every_question(shop, repair, request.choices)))
   claim if succeeds {
     result.size == request.choices.size
       and every i, name in request.choices { shop.choice_called(repair, name) == result[i] }
@@ -121,7 +121,7 @@ fn choices_of(
     invariant are_answers(shop, repair, request.choices[..at])
     invariant every number, choice in shop.choices {
       answered.has((choice.repair, unicode.name_key(choice.question)))
-        == answer(shop, repair, request.choices[..at], number)
+        == answer_question_of(shop, repair, request.choices[..at], number)
     }
 
     number =

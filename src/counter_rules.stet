@@ -26,7 +26,8 @@ pub spec fn are_clear(shop: Catalog, requests: [Request], undecided: Bool) -> Bo
 
 pub spec fn Request.is_clear(self, shop: Catalog, undecided: Bool) -> Bool {
   repair = shop.repair_called(@repair) else return false
-  are_answers(shop, repair, @choices) and (undecided or answer_all(shop, repair, @choices))
+  are_answers(shop, repair, @choices)
+    and (undecided or answer_every_question(shop, repair, @choices))
 }
 
 // Each name is one of the repair's choices, and no two answer the same question.
@@ -35,19 +36,19 @@ pub spec fn are_answers(shop: Catalog, repair: RepairNumber, names: [Text]) -> B
 
   every i, name in names {
     shop.choice_called(repair, name) is some(number)
-      and not answer(shop, repair, names[..i], number)
+      and not answer_question_of(shop, repair, names[..i], number)
   }
 }
 
 // Each question that the list has for the repair is answered.
-pub spec fn answer_all(shop: Catalog, repair: RepairNumber, names: [Text]) -> Bool {
+pub spec fn answer_every_question(shop: Catalog, repair: RepairNumber, names: [Text]) -> Bool {
   every number, choice in shop.choices {
-    if choice.repair == repair { answer(shop, repair, names, number) }
+    if choice.repair == repair { answer_question_of(shop, repair, names, number) }
   }
 }
 
 // One of the names answers the same question as this choice does.
-pub spec fn answer(
+pub spec fn answer_question_of(
   shop: Catalog,
   repair: RepairNumber,
   names: [Text],

@@ -1,4 +1,4 @@
-// repair-ticket: reads the command line and the shop's list, and prints the answer or what's wrong.
+// repair-ticket: reads the command line and the shop's list, and prints the output or what's wrong.
 part main_rules, main_proofs
 
 import cli
@@ -41,7 +41,7 @@ Encode is cli.Cli {
 
 Decode is cli.Cli
 
-// Why a run ended without an answer.
+// Why a run ended without its output.
 data Failure { exit_code: u8, message: Text }
 
 const default_list: Path = "repairs.txt"
@@ -122,9 +122,9 @@ fn decode(shop: Catalog, code: Str, together: Bool) -> Text {
   if together { work.in_words_together() } else { work.in_words() }
 }
 
-fn answer_to(shop: Catalog, command: Command) -> Text {
-  claim succeeds == has_answer(shop, command)
-  claim if succeeds { is_answer(shop, command, result) }
+fn output_for(shop: Catalog, command: Command) -> Text {
+  claim succeeds == has_output(shop, command)
+  claim if succeeds { is_output_for(shop, command, result) }
 
   match command {
     :encode(order) => encode(shop, order)
@@ -150,21 +150,21 @@ fn run() -> u8 {
     return 0
   }
 
-  print(answer_to(load_catalog(options.repairs), options.command))
+  print(output_for(load_catalog(options.repairs), options.command))
   0
 }
 
 fn main() -> u8 {
-  // All that it prints is the help, or the answer to the command by the list that it read.
+  // All that it prints is the help, or the command's output for the list that it read.
   claim never uses Stdout except [cli.read, cli.report, io.write_stdout]
   claim io.write_stdout.calls.size <= 1
-  claim before io.write_stdout(output) { wanted_help() or was_asked_for(output) }
+  claim before io.write_stdout(output) { wanted_help() or is_output_of_this_run(output) }
 
   // The library would print the help by itself, and then choose its own exit code.
   claim before cli.read<Options>(prints_help: prints) { not prints }
   claim before cli.report(error) { error.reason is not :help }
 
-  // Each exit code means what README.md says. So there's no other way to end without an answer.
+  // Each exit code means what README.md says. So there's no other way to end without output.
   claim match result {
     0 => io.write_stdout returned _
     1 => io.write_stdout never called and was_refused()

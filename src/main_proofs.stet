@@ -24,7 +24,7 @@ proof fn clear_requests_make_sense(
 
 // And what the workshop accepts for a shoe can be asked for at the counter.
 proof fn sense_makes_clear_requests(shop: Catalog, requests: [Request], items: [ItemNumber]) {
-  require workshop.is_coherent(shop, items), ask_for(shop, requests, items)
+  require workshop.is_coherent(shop, items), are_requests_for(shop, requests, items)
   require every i in 1..items.size { items[i - 1] < items[i] }
   claim counter.are_clear(shop, requests, true)
   claim every item: ItemNumber { items.has(item) == counter.is_named(shop, requests, item) }
@@ -59,7 +59,7 @@ proof fn sense_makes_a_clear_request(
   repair: RepairNumber,
   items: [ItemNumber],
 ) {
-  require workshop.is_coherent(shop, items), asks_for(shop, request, repair, items)
+  require workshop.is_coherent(shop, items), is_request_for(shop, request, repair, items)
   require every i in 1..items.size { items[i - 1] < items[i] }
   claim shop.repair_called(request.repair) == repair and request.is_clear(shop, true)
   claim every item: ItemNumber {

@@ -1,24 +1,24 @@
 // What each command has to print, in terms of what was typed. Only claims use this.
 part of main
 
-// The command line and the list that this run read have this answer.
-spec fn was_asked_for(output: [u8]) -> Bool {
+// The command line and the list that this run read call for this output.
+spec fn is_output_of_this_run(output: [u8]) -> Bool {
   any cli.read<Options> returned options {
     any io.read_text(path) returned text {
       is_list_for(options, path)
         and catalog.parse(text) returns shop
-        and is_answer(shop, options.command, output)
+        and is_output_for(shop, options.command, output)
     }
   }
 }
 
-// They have no answer, since the order isn't clear or the code can't be read.
+// They call for no output, since the order isn't clear or the code can't be read.
 spec fn was_refused() -> Bool {
   any cli.read<Options> returned options {
     any io.read_text(path) returned text {
       is_list_for(options, path)
         and catalog.parse(text) returns shop
-        and not has_answer(shop, options.command)
+        and not has_output(shop, options.command)
     }
   }
 }
@@ -43,7 +43,7 @@ spec fn is_list_for(options: Options, path: Path) -> Bool {
   if options.repairs is some(named) { path == named.path() } else { path == default_list }
 }
 
-spec fn has_answer(shop: Catalog, command: Command) -> Bool {
+spec fn has_output(shop: Catalog, command: Command) -> Bool {
   opaque
 
   match command {
@@ -53,7 +53,7 @@ spec fn has_answer(shop: Catalog, command: Command) -> Bool {
   }
 }
 
-spec fn is_answer(shop: Catalog, command: Command, output: [u8]) -> Bool {
+spec fn is_output_for(shop: Catalog, command: Command, output: [u8]) -> Bool {
   opaque
 
   match command {
@@ -78,8 +78,8 @@ spec fn is_code_for(shop: Catalog, typed: Encode, output: Str) -> Bool {
   order = ticket.decode(code) catch _ { return false }
   ticket.is_in_capitals(code) and every item: ItemNumber {
     on_both = names_item(shop, typed.both, item)
-    order.asks_for(item, :left) == (on_both or names_item(shop, typed.left, item))
-      and order.asks_for(item, :right) == (on_both or names_item(shop, typed.right, item))
+    order.has_item(item, :left) == (on_both or names_item(shop, typed.left, item))
+      and order.has_item(item, :right) == (on_both or names_item(shop, typed.right, item))
   }
 }
 
@@ -164,16 +164,16 @@ pub proof fn an_accepted_code_would_be_written(
 ) {
   claim if decode(shop, code, together) succeeds
       and ticket.decode(code) returns order
-      and ask_for(shop, left, order.items_on(:left))
-      and ask_for(shop, right, order.items_on(:right)) {
+      and are_requests_for(shop, left, order.items_on(:left))
+      and are_requests_for(shop, right, order.items_on(:right)) {
     counter.code_for(shop, left, right, true) returns written
       and written.bytes == code.bytes.map(character => character.upper_ascii())
   }
 
   if decode(shop, code, together) succeeds
       and ticket.decode(code) returns order
-      and ask_for(shop, left, order.items_on(:left))
-      and ask_for(shop, right, order.items_on(:right)) {
+      and are_requests_for(shop, left, order.items_on(:left))
+      and are_requests_for(shop, right, order.items_on(:right)) {
     sense_makes_clear_requests(shop, left, order.items_on(:left))
     sense_makes_clear_requests(shop, right, order.items_on(:right))
     prove order.items_on(:left).has(order.jobs[0].item)
@@ -189,15 +189,15 @@ pub proof fn an_accepted_code_would_be_written(
 
 // There's a request for each repair among the items, by its name in the list, with the names of
 // its choices among them.
-spec fn ask_for(shop: Catalog, requests: [Request], items: [ItemNumber]) -> Bool {
+spec fn are_requests_for(shop: Catalog, requests: [Request], items: [ItemNumber]) -> Bool {
   opaque
 
   repairs = workshop.repairs_among(shop, items)
   requests.size == repairs.size
-    and every i, number in repairs { asks_for(shop, requests[i], number, items) }
+    and every i, number in repairs { is_request_for(shop, requests[i], number, items) }
 }
 
-spec fn asks_for(
+spec fn is_request_for(
   shop: Catalog,
   request: Request,
   repair: RepairNumber,

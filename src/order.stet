@@ -26,8 +26,8 @@ pub fn Order.for_pair(left: [ItemNumber], right: [ItemNumber]) -> Order? {
   claim (result is none) == (left.is_empty() and right.is_empty())
   claim if result is some(order) {
     every item: ItemNumber {
-      order.asks_for(item, :left) == left.has(item)
-        and order.asks_for(item, :right) == right.has(item)
+      order.has_item(item, :left) == left.has(item)
+        and order.has_item(item, :right) == right.has(item)
     }
   }
 
@@ -52,13 +52,13 @@ pub fn Order.for_pair(left: [ItemNumber], right: [ItemNumber]) -> Order? {
 }
 
 pub fn Order.items_on(self, shoe: Shoe) -> List<ItemNumber> {
-  claim every item: ItemNumber { result.has(item) == @asks_for(item, shoe) }
+  claim every item: ItemNumber { result.has(item) == @has_item(item, shoe) }
   claim every i in 1..result.size { result[i - 1] < result[i] }
 
   @jobs.filter(job => includes(job.shoes, shoe)).map(job => job.item)
 }
 
-pub spec fn Order.asks_for(self, item: ItemNumber, shoe: Shoe) -> Bool {
+pub spec fn Order.has_item(self, item: ItemNumber, shoe: Shoe) -> Bool {
   just_that_shoe: Shoes = if shoe is :left { :left } else { :right }
   any job in @jobs {
     job.item == item and (job.shoes == just_that_shoe or job.shoes is :both)
@@ -68,21 +68,21 @@ pub spec fn Order.asks_for(self, item: ItemNumber, shoe: Shoe) -> Bool {
 // Two orders are the same if they ask for the same items on each shoe.
 pub proof fn Order.is_settled_by_its_items(self, other: Order) {
   require every item: ItemNumber {
-    @asks_for(item, :left) == other.asks_for(item, :left)
-      and @asks_for(item, :right) == other.asks_for(item, :right)
+    @has_item(item, :left) == other.has_item(item, :left)
+      and @has_item(item, :right) == other.has_item(item, :right)
   }
 
   claim self == other
 
   // What's asked for on the two shoes settles a job's `shoes`, so each order has the other's jobs.
   prove every job in @jobs { other.jobs.has(job) } by {
-    prove @asks_for(job.item, :left) == (job.shoes is not :right)
-    prove @asks_for(job.item, :right) == (job.shoes is not :left)
+    prove @has_item(job.item, :left) == (job.shoes is not :right)
+    prove @has_item(job.item, :right) == (job.shoes is not :left)
   }
 
   prove every job in other.jobs { @jobs.has(job) } by {
-    prove other.asks_for(job.item, :left) == (job.shoes is not :right)
-    prove other.asks_for(job.item, :right) == (job.shoes is not :left)
+    prove other.has_item(job.item, :left) == (job.shoes is not :right)
+    prove other.has_item(job.item, :right) == (job.shoes is not :left)
   }
 
   same_members_sorted(@jobs, other.jobs, (a, b) => a.item < b.item)

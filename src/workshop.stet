@@ -2,7 +2,7 @@
 part workshop_rules, workshop_proofs
 
 import unicode
-import ./catalog { Catalog, ChoiceNumber, QuestionKey, RepairNumber, is_one_line }
+import ./catalog { Catalog, ChoiceNumber, QuestionKey, RepairNumber, has_no_control_bytes }
 import ./order { ItemNumber, Order }
 import ./ticket
 
@@ -36,7 +36,9 @@ pub fn work_for(shop: Catalog, code: Str) -> Work {
   // Work is shown only for a valid code, and each shoe gets what the code has for it.
   claim if succeeds { result.is_for(shop, ticket.decode(code)) }
 
-  claim if succeeds { are_lines(result.left) and are_lines(result.right) }
+  claim if succeeds {
+    have_no_control_bytes(result.left) and have_no_control_bytes(result.right)
+  }
 
   // A valid code is turned away only if it makes no sense by the list.
   claim if ticket.decode(code) returns order {
@@ -54,7 +56,9 @@ pub fn work_for(shop: Catalog, code: Str) -> Work {
 // Returns a task for each repair among one shoe's items. The choices among them become its answers.
 fn tasks_for(shop: Catalog, items: [ItemNumber]) -> List<Task> {
   claim succeeds == is_coherent(shop, items)
-  claim if succeeds { describes(shop, items, result) and are_lines(result) }
+  claim if succeeds {
+    describes(shop, items, result) and have_no_control_bytes(result)
+  }
 
   chosen = choices_among(shop, items)
   var tasks = List<Task>()
@@ -122,9 +126,13 @@ fn answers_for(
 pub fn Work.in_words(self) -> Text {
   // Each shoe's repairs are under that shoe's heading, each repair's answers are under that repair,
   // and there's nothing else.
-  claim if are_lines(@left) and are_lines(@right) { result.parts('\n') == @lines() + [""] }
+  claim if have_no_control_bytes(@left) and have_no_control_bytes(@right) {
+    result.parts('\n') == @lines() + [""]
+  }
 
-  proof if are_lines(@left) and are_lines(@right) { lines_read_back(@lines()) }
+  proof if have_no_control_bytes(@left) and have_no_control_bytes(@right) {
+    lines_read_back(@lines())
+  }
 
   section_in_words("Left shoe:", @left) + section_in_words("Right shoe:", @right)
 }
@@ -132,9 +140,13 @@ pub fn Work.in_words(self) -> Text {
 // Shows the tasks that both shoes get once. A task is a repair with all of its answers, so a repair
 // whose answers differ stays under each shoe.
 pub fn Work.in_words_together(self) -> Text {
-  claim if are_lines(@left) and are_lines(@right) { result.parts('\n') == @lines_together() + [""] }
+  claim if have_no_control_bytes(@left) and have_no_control_bytes(@right) {
+    result.parts('\n') == @lines_together() + [""]
+  }
 
-  proof if are_lines(@left) and are_lines(@right) { @lines_together_read_back() }
+  proof if have_no_control_bytes(@left) and have_no_control_bytes(@right) {
+    @lines_together_read_back()
+  }
 
   // A shoe with no work has to say so, and then nothing is shared.
   if @left.is_empty() or @right.is_empty() { return @in_words() }

@@ -60,7 +60,7 @@ proof fn answers_are_the_shoes(
     are_answers_from(chosen, shop, number, task.answers)
   require shop.repair(number) is some(repair) and task.description == repair.description
   claim task.is_for(shop, number, items)
-  claim are_lines([task])
+  claim have_no_control_bytes([task])
 }
 
 proof fn a_shoe_reads_as_before(before: Catalog, after: Catalog, items: [ItemNumber]) {
@@ -89,7 +89,7 @@ proof fn lines_read_back(lines: [[u8]]) {
 }
 
 proof fn Work.lines_together_read_back(self) {
-  require are_lines(@left), are_lines(@right)
+  require have_no_control_bytes(@left), have_no_control_bytes(@right)
   claim ended(@lines_together()).parts('\n') == @lines_together() + [""]
 
   a_section_has_no_breaks("Both shoes:", @on_both())
@@ -99,7 +99,7 @@ proof fn Work.lines_together_read_back(self) {
 }
 
 proof fn a_section_has_no_breaks(heading: [u8], tasks: [Task]) {
-  require not heading.has('\n'), are_lines(tasks)
+  require not heading.has('\n'), have_no_control_bytes(tasks)
   claim every line in optional_section(heading, tasks) { not line.has('\n') }
 }
 

@@ -93,10 +93,11 @@ pub spec fn Answer.line(self) -> [u8] {
 }
 
 // None of the words can start a line of their own.
-pub spec fn are_lines(tasks: [Task]) -> Bool {
+pub spec fn have_no_control_bytes(tasks: [Task]) -> Bool {
   every task in tasks {
-    is_one_line(task.description) and every answer in task.answers {
-      is_one_line(answer.question) and if answer.choice is some(name) { is_one_line(name) }
+    has_no_control_bytes(task.description) and every answer in task.answers {
+      has_no_control_bytes(answer.question)
+        and if answer.choice is some(name) { has_no_control_bytes(name) }
     }
   }
 }
