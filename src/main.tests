@@ -1,5 +1,6 @@
 // These tests run the real main on a simulated machine.
 import server/scenarios { CommandResult, run_command, write_file }
+import ./model { ModelChoice, ModelShop, model_code }
 
 const list_without_choices =
   "1 heel: new heel\n2 sole: new sole\n3 stitching: stitching\n40 dye: dye black\n"
@@ -204,41 +205,14 @@ test "a ticket outlives changes to the list, unless one of its repairs is remove
   })
 }
 
-// A model that's written from FORMAT.md, and calls nothing of the program's.
-fn model_code(left: [Int], right: [Int]) -> Text {
-  var values = List<Int>(), previous = 0
-  for number in 1..=model_repairs {
-    if not left.has(number) and not right.has(number) { continue }
-
-    shoes = if not right.has(number) { 0 } else if not left.has(number) { 1 } else { 2 }
-    gap = number - previous - 1
-    values += model_prefix(gap / 6) + [3 * (gap % 6) + shoes]
-    previous = number
-  }
-
-  var weighted = 1
-  for value in values { weighted = (5 * weighted + value) % 23 }
-  values += [values.sum() % 23, weighted]
-  values.map(value => "23456789CDFHJKLMNPRTVWX"[value..value + 1]).join("")
-}
-
-fn model_prefix(n: Int) -> List<Int> {
-  if n == 0 { [] } else { model_prefix((n - 1) / 5) + [18 + (n - 1) % 5] }
-}
-
-fn model_words(numbers: [Int]) -> Text {
-  if numbers.is_empty() { return " no repairs" }
-  numbers.sorted().map(number => "\n  - repair {number}").join("")
-}
-
 // This is enough for a prefix of three characters.
-const model_repairs = 200
-type ModelRepair = Int where 1 <= it <= model_repairs
+const largest_model_number = 200
+type ModelNumber = Int where 1 <= it <= largest_model_number
 type ModelOption = left | right | both
 
 test "both commands match the model" (
-  first: (ModelRepair, ModelOption),
-  others: List<(ModelRepair, ModelOption)>,
+  first: (ModelNumber, ModelOption),
+  others: List<(ModelNumber, ModelOption)>,
 ) with scenarios {
   var arguments = "encode", left = List<Int>(), right = List<Int>()
   for number, option in Map.of_pairs(others + [first]) {
@@ -247,14 +221,12 @@ test "both commands match the model" (
     if option is not :left { right.push(number) }
   }
 
-  var list = ""
-  for number in 1..=model_repairs { list.add("{number} r{number}: repair {number}\n") }
-
+  model = ModelShop { repairs: List.filled_by(largest_model_number, at => at + 1), choices: [] }
   code = model_code(left, right)
-  in_shop(list, () => {
+  words = model.words(left, right) else panic("an order with no choices can be read")
+  in_shop(model.list(), () => {
     expect run_command(arguments) == printed("{code}\n")
-    expect run_command("decode {code}")
-      == printed("Left shoe:{model_words(left)}\nRight shoe:{model_words(right)}\n")
+    expect run_command("decode {code}") == printed(words)
   })
 }
 
@@ -651,83 +623,17 @@ test "with --together, a bad code is rejected for the same reason as without" wi
   })
 }
 
-// A model of choices that's written from the ticket. A choice's name is its number.
-data ModelChoice { number: Int, repair: Int, question: Text }
-data ModelShop { repairs: List<Int>, choices: List<ModelChoice> }
-
-fn ModelShop.list(self) -> Text {
-  @repairs.map(number => "{number} r{number}: repair {number}\n").join("")
-    + @choices.map(c => "choice {c.number} R{c.repair}, {c.question}: c{c.number}\n").join("")
-}
-
-fn ModelChoice.rivals(self, other: ModelChoice) -> Bool {
-  @repair == other.repair and @question.lower_ascii() == other.question.lower_ascii()
-}
-
-// Returns none if a code with these numbers on a shoe has to be rejected.
-fn ModelShop.words(self, numbers: [Int]) -> Text? {
-  made = @choices.filter(choice => numbers.has(choice.number))
-  for choice in made {
-    if not numbers.has(choice.repair) or made.count(other => other.rivals(choice)) > 1 {
-      return none
-    }
-  }
-
-  var words = ""
-  for repair in @repairs.sorted().filter(number => numbers.has(number)) {
-    words.add("\n  - repair {repair}")
-    for choice in @choices.filter(choice => choice.repair == repair).sorted_by(c => c.number) {
-      if @choices.any(other => other.rivals(choice) and other.number < choice.number) { continue }
-
-      answer = made.first_where(other => other.rivals(choice)).map(other => ": c{other.number}")
-      words.add("\n      {choice.question}{answer else " (not given)"}")
-    }
-  }
-
-  if words.is_empty() { " no repairs" } else { words }
-}
-
-// The repair that a number is, or is a choice for.
-fn ModelShop.owner(self, number: Int) -> Int {
-  @choices.first_where(choice => choice.number == number)?.repair else number
-}
-
-// What `--together` prints. It compares numbers, where the program compares words.
-fn ModelShop.words_together(self, left: [Int], right: [Int]) -> Text? {
-  differing = (left + right).filter(n => left.has(n) != right.has(n)).map(n => @owner(n))
-  both = left.filter(n => not differing.has(@owner(n)))
-  var words = if both.is_empty() { "" } else { "Both shoes:{try @words(both)}\n" }
-  for (side, numbers) in [("Left", left), ("Right", right)] {
-    rest = numbers.filter(n => not both.has(n))
-    if numbers.is_empty() or not rest.is_empty() { words.add("{side} shoe:{try @words(rest)}\n") }
-  }
-
-  words
-}
-
-// Types each choice after its repair. One that has no repair is typed as if it were one.
-fn ModelShop.typed(self, numbers: [Int]) -> List<Text> {
-  made = @choices.filter(choice => numbers.has(choice.number))
-  var typed = made.filter(choice => not numbers.has(choice.repair)).map(c => "c{c.number}")
-  for repair in @repairs.filter(number => numbers.has(number)) {
-    typed.push("r{repair}" + made.filter(c => c.repair == repair).map(c => ":c{c.number}").join(""))
-  }
-
-  typed
-}
-
 // Tries the code that holds these numbers, and the order that names them.
 fn ModelShop.check(self, shop: Catalog, left: [Int], right: [Int]) {
   code = model_code(left, right)
   undecided = Encode { left: @typed(left), right: @typed(right), both: [], undecided: true }
-  (some(on_left), some(on_right)) = (@words(left), @words(right)) else {
+  words = @words(left, right) else {
     expect decode(shop, code, together: false) fails Failure { exit_code: 1, .. }
     expect decode(shop, code, together: true) fails Failure { exit_code: 1, .. }
     expect encode(shop, undecided) fails Failure { exit_code: 1, .. }
     return
   }
 
-  words = "Left shoe:{on_left}\nRight shoe:{on_right}\n"
   expect decode(shop, code, together: false) == words
   expect decode(shop, code, together: true) == @words_together(left, right)
   expect encode(shop, undecided) == "{code}\n"
@@ -765,8 +671,8 @@ test "of all the codes for a small list, just those that encode writes are accep
 type ModelQuestion = Int where 0 <= it < 4
 
 test "choices match the model, whatever their numbers" (
-  first: ModelRepair,
-  lines: List<(ModelRepair, (u8, ModelQuestion)?, ModelOption?)>,
+  first: ModelNumber,
+  lines: List<(ModelNumber, (u8, ModelQuestion)?, ModelOption?)>,
 ) {
   var model = ModelShop { repairs: [first], choices: [] }
   var left: List<Int> = [first], right: List<Int> = [first]
@@ -784,7 +690,7 @@ test "choices match the model, whatever their numbers" (
     more_left = if option is some(:left | :both) { left + [number] } else { left }
     more_right = if option is some(:right | :both) { right + [number] } else { right }
     model.check(catalog.parse(model.list()), more_left, more_right)
-    if model.words(more_left) is not none { left = more_left }
-    if model.words(more_right) is not none { right = more_right }
+    if model.shoe_words(more_left) is not none { left = more_left }
+    if model.shoe_words(more_right) is not none { right = more_right }
   }
 }
