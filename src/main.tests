@@ -1,9 +1,7 @@
-// These tests run the real main on a simulated machine.
-import server/scenarios { CommandResult, run_command, write_file }
+// Runs the real main on a simulated machine, and compares its commands with the model. The examples
+// for each command are in commands/.
+import server/scenarios { CommandResult, run_command }
 import ./model { ModelChoice, ModelShop, model_code }
-import ./commands/shop_lists {
-  interleaved_list, list_with_choices, list_without_choices, sample_list, sample_list_with_choices,
-}
 
 // Runs the scene in a folder whose repairs.txt holds this list.
 pub fn in_shop(list: [u8], scene: fn()) {
@@ -32,64 +30,6 @@ test "the help needs no list" with scenarios {
   })
 }
 
-test "a code is shown in plain words, shoe by shoe" with scenarios {
-  in_shop(list_without_choices, () => {
-    expect run_command("decode 2334N")
-      == printed("Left shoe:\n  - new heel\nRight shoe:\n  - new sole\n  - stitching\n")
-    expect run_command("decode rrh3d")
-      == printed("Left shoe:\n  - dye black\nRight shoe:\n  - dye black\n")
-    expect run_command("decode 227")
-      == printed("Left shoe:\n  - new heel\nRight shoe: no repairs\n")
-    expect run_command("decode 338")
-      == printed("Left shoe: no repairs\nRight shoe:\n  - new heel\n")
-  })
-}
-
-test "a bad code shows no repairs" with scenarios {
-  in_shop(list_without_choices, () => {
-    for slip in ["2434N", "2334M", "3234N", "2343N", "233N4"] {
-      expect run_command("decode {slip}") == rejected("its check characters don't match the rest")
-    }
-
-    expect run_command("decode Z334N") == rejected("character 1 is never used in a code")
-    expect run_command("decode -RH3D") == rejected("character 1 is never used in a code")
-    expect run_command("decode '233 4N'") == rejected("character 4 is never used in a code")
-    expect run_command("decode ''") == rejected("it's too short")
-    expect run_command("decode RR2") == rejected("it doesn't stand for any order")
-  })
-}
-
-test "a wrong character that makes a code look like an option shows no repairs" with scenarios {
-  in_shop(list_without_choices, () => {
-    // These are "hhn" and "rf7f", with a dash for the first character.
-    expect run_command("decode -hn") == rejected("character 1 is never used in a code")
-    expect run_command("decode -f7f") == failed(
-      2,
-      "an argument that starts with -f could be that option or an operand. "
-        + "Put a space before the option's value, or -- before the operand (see --help)",
-    )
-  })
-}
-
-// No claim covers the messages, where a guess at the code could get out.
-test "no wrong character gets a hint of the right one" with scenarios {
-  code = "2334N"
-  at = each(0..code.size)
-  in_shop(list_without_choices, () => {
-    for wrong in "23456789CDFHJKLMNPRTVWX01OSZ-".chars {
-      if wrong == Char(code[at]) { continue }
-
-      reason = if wrong is '0' | '1' | 'O' | 'S' | 'Z' | '-' {
-        "character {at + 1} is never used in a code"
-      } else {
-        "its check characters don't match the rest"
-      }
-
-      expect run_command("decode {code[..at]}{wrong}{code[at + 1..]}") == rejected(reason)
-    }
-  })
-}
-
 // This is enough for a prefix of three characters.
 const largest_model_number = 200
 type ModelNumber = Int where 1 <= it <= largest_model_number
@@ -112,129 +52,6 @@ test "both commands match the model" (
   in_shop(model.list(), () => {
     expect run_command(arguments) == printed("{code}\n")
     expect run_command("decode {code}") == printed(words)
-  })
-}
-
-test "an unlisted number and two answers are rejected, wherever the lines stand" with scenarios {
-  in_shop(interleaved_list, () => {
-    expect run_command("decode T5R2PL") == rejected("repair 21 isn't in the list")
-    expect run_command("decode 23T33X7") == rejected("it has two answers to one question")
-  })
-}
-
-test "with --together, several repairs can differ at once" with scenarios {
-  sole = "  - new sole\n      material: rubber\n      color"
-  dye = "  - dye the leather\n      color"
-  in_shop(interleaved_list, () => {
-    expect run_command("decode --together 44RP7232XV") == printed(
-      "Both shoes:\n  - new heel\nLeft shoe:\n{sole}: black\n{dye}: black\n"
-        + "Right shoe:\n{sole}: natural\n{dye} (not given)\n"
-    )
-  })
-}
-
-test "each choice is shown under its repair, on its shoe" with scenarios {
-  in_shop(list_with_choices, () => {
-    expect run_command("decode 24RK47754T") == printed(
-      "Left shoe:\n  - new heel\n  - new sole\n      material: rubber\n      color: natural\n"
-        + "  - dye the leather\n      color: dark brown\n"
-        + "Right shoe:\n  - new sole\n      material: rubber\n      color: natural\n"
-        + "  - dye the leather\n      color: black\n"
-    )
-  })
-}
-
-test "a code with a stray choice or two answers is rejected, and nothing in it is named"
-    with scenarios {
-  stray = rejected("it has a choice without its repair")
-  twice = rejected("it has two answers to one question")
-  in_shop(list_with_choices, () => {
-    expect run_command("decode 3T2NKX") == stray
-    expect run_command("decode {model_code([15], [])}") == stray
-    expect run_command("decode {model_code([2], [15])}") == stray
-    expect run_command("decode {model_code([2, 15], [15])}") == stray
-    expect run_command("decode {model_code([2, 13], [14])}") == stray
-    expect run_command("decode {model_code([2, 15, 16], [])}") == twice
-    expect run_command("decode {model_code([2, 17], [2, 17, 18])}") == twice
-    expect run_command("decode {model_code([2, 19], [])}")
-      == rejected("repair 19 isn't in the list")
-  })
-}
-
-const list_with_polish = concat([sample_list_with_choices, "6 polish: clean and polish\n"])
-
-test "--together shows the work that both shoes get once, and then the rest" with scenarios {
-  sole = "  - new sole\n      material: rubber\n      color: black\n"
-  in_shop(list_with_polish, () => {
-    expect run_command("decode --together 24T747K")
-      == printed("Both shoes:\n{sole}Left shoe:\n  - new heel\n")
-    expect run_command("decode 24T747K")
-      == printed("Left shoe:\n  - new heel\n{sole}Right shoe:\n{sole}")
-    expect run_command("decode --together 4LN5")
-      == printed("Both shoes:\n  - new heel\n  - clean and polish\n")
-    expect run_command("decode 423cr6286vj --together") == printed(
-      "Both shoes:\n  - new heel\n  - clean and polish\n"
-        + "Left shoe:\n  - new sole\n      material: leather\n      color: natural\n"
-        + "Right shoe:\n  - stitching\n  - dye the leather\n      color: dark brown\n"
-    )
-
-    expect run_command("decode --together 73RL4PV") == printed(
-      "Both shoes:\n  - new sole\n      material: leather\n      color (not given)\n"
-        + "  - dye the leather\n      color (not given)\n"
-        + "Right shoe:\n  - stitching\n"
-    )
-  })
-}
-
-test "with --together, a shoe that gets no work still says so" with scenarios {
-  in_shop(list_with_polish, () => {
-    expect run_command("decode --together 3T3KH3") == printed(
-      "Left shoe: no repairs\nRight shoe:\n  - new heel\n  - dye the leather\n      color: black\n"
-    )
-
-    expect run_command("decode --together 227")
-      == printed("Left shoe:\n  - new heel\nRight shoe: no repairs\n")
-  })
-}
-
-test "with --together, a repair whose answers differ stays whole under each shoe" with scenarios {
-  sole = "  - new sole\n      material: rubber\n      color"
-  in_shop(list_with_polish, () => {
-    expect run_command("decode --together {model_code([1, 2, 16, 17], [1, 2, 16, 18])}") == printed(
-      "Both shoes:\n  - new heel\nLeft shoe:\n{sole}: black\nRight shoe:\n{sole}: natural\n"
-    )
-
-    expect run_command("decode --together {model_code([2, 16], [2, 16, 17])}")
-      == printed("Left shoe:\n{sole} (not given)\nRight shoe:\n{sole}: black\n")
-  })
-}
-
-test "--together doesn't depend on which options the clerk used" with scenarios {
-  order =
-    each("-b heel,dye:black", "-l heel,dye:black -r DYE:Black,heel", "-r heel -b dye:black -l heel")
-  in_shop(list_with_polish, () => {
-    code = run_command("encode {order}").stdout
-    expect run_command("decode --together {code.trim()}")
-      == printed("Both shoes:\n  - new heel\n  - dye the leather\n      color: black\n")
-  })
-}
-
-test "with --together, a bad code is rejected for the same reason as without" with scenarios {
-  in_shop(list_with_polish, () => {
-    for (code, reason) in [
-      ("24T477K", "its check characters don't match the rest"),
-      ("4TMKD", "it has a choice without its repair"),
-      ("{model_code([2, 15, 16], [2, 15, 16])}", "it has two answers to one question"),
-      ("{model_code([1, 4], [1, 4])}", "repair 4 isn't in the list"),
-      ("RR2", "it doesn't stand for any order"),
-      ("''", "it's too short"),
-      // The option has no short form, so this is a code.
-      ("-t", "character 1 is never used in a code"),
-    ] {
-      expect run_command("decode {code}") == rejected(reason)
-      expect run_command("decode --together {code}") == rejected(reason)
-      expect run_command("decode {code} --together") == rejected(reason)
-    }
   })
 }
 
