@@ -1,5 +1,5 @@
 // The clerk's side: from the names of repairs and choices to a ticket code.
-part counter_rules, counter_proofs
+part specs/counter, theorems/counter, lemmas/counter
 
 import unicode
 import ./catalog { Catalog, ChoiceNumber, QuestionKey, RepairNumber }

@@ -1,5 +1,5 @@
 // repair-ticket: reads the command line and the shop's list, and prints the output or what's wrong.
-part main_rules, main_proofs
+part specs/main, theorems/main, lemmas/main
 
 import cli
 import io

@@ -1,5 +1,5 @@
 // The workshop's side: from a ticket code to the repairs and choices in plain words.
-part workshop_rules, workshop_proofs
+part specs/workshop, theorems/workshop, lemmas/workshop
 
 import unicode
 import ./catalog { Catalog, ChoiceNumber, QuestionKey, RepairNumber, has_no_control_bytes }

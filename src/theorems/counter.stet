@@ -1,4 +1,4 @@
-// What follows from the counter's rules.
+// What holds of every order that the counter accepts.
 part of counter
 
 // Rule 5: an order that's accepted never has two answers to one question on a shoe.
@@ -30,18 +30,4 @@ pub proof fn a_question_has_one_answer(
       if at_b < at_a { answers_differ(shop, repair, names, at_b, at_a, b, a) }
     }
   }
-}
-
-proof fn answers_differ(
-  shop: Catalog,
-  repair: RepairNumber,
-  names: [Text],
-  i: Int,
-  j: Int,
-  a: ChoiceNumber,
-  b: ChoiceNumber,
-) {
-  require are_answers(shop, repair, names), 0 <= i < j < names.size
-  require shop.choice_called(repair, names[i]) == a, shop.choice_called(repair, names[j]) == b
-  claim not shop.is_same_question(a, b)
 }

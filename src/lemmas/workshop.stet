@@ -1,4 +1,4 @@
-// The lemmas behind the workshop's claims.
+// The lemmas behind the workshop's claims and theorems.
 part of workshop
 
 // Each choice among the items is there under its question, and there's nothing else.

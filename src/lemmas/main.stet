@@ -1,4 +1,4 @@
-// The lemmas that tie the counter's rules to the workshop's.
+// The lemmas that tie the counter's specs to the workshop's.
 part of main
 
 // What the counter lets through for a shoe is never turned away by the workshop.

@@ -1,4 +1,4 @@
-// What the requests for one shoe mean, and when they're clear. Only claims use this.
+// What the requests for one shoe mean, and when they're clear.
 part of counter
 
 pub spec fn is_named(shop: Catalog, requests: [Request], item: ItemNumber) -> Bool {
