@@ -1,6 +1,6 @@
 // The shop's list, in which each line is a repair, like `2 sole: new sole`, or a choice for one,
 // like `choice 15 sole, material: leather`.
-part catalog_choices, catalog_rules, catalog_proofs
+part catalog_choices, specs/catalog, theorems/catalog, lemmas/catalog
 
 import unicode
 import ./order { ItemNumber }
@@ -76,11 +76,6 @@ pub type Catalog {
       and questions.get(unicode.name_key(choice.question)) is some(lowest)
       and lowest <= number
   }
-
-// A control byte is one below the space, such as LF. So this text can't end a line of the output.
-pub spec fn has_no_control_bytes(text: [u8]) -> Bool {
-  every byte in text { byte >= ' ' }
-}
 
 pub table LineProblem    | message: Str {
   inner_line_break       | "it has a line break inside it, such as a lone CR, but lines have to end with LF or CR LF"
@@ -235,41 +230,8 @@ pub fn Catalog.repair_number(self, name: Str) -> RepairNumber? {
   @by_repair_name.get(unicode.name_key(name))
 }
 
-// Rules use this and not `repair_number`, since a proof can't suppose that code in a rule returns.
-pub spec fn Catalog.repair_called(self, name: Str) -> RepairNumber? {
-  opaque
-
-  claim every number: RepairNumber { (result == number) == @is_repair_called(number, name) }
-
-  @by_repair_name.get(unicode.name_key(name))
-}
-
-pub spec fn Catalog.is_repair_called(self, number: RepairNumber, name: Str) -> Bool {
-  @repair(number) is some(repair) and unicode.name_key(repair.name) == unicode.name_key(name)
-}
-
 // Returns none for a choice's number, or one that isn't listed.
 pub fn Catalog.repair(self, number: ItemNumber) -> read Repair? { @repairs.get(number) }
-
-// From the file to the lookups: a line's name leads to that line's repair.
-pub proof fn a_listed_repair_is_found(text: Str, at: Int) {
-  require 0 <= at < lines_of(text).size
-  claim if parse(text) returns catalog
-      and repair_in(unicode.trim(lines_of(text)[at])) is some(entry) {
-    catalog.repair_number(entry.name) is some(number)
-      and catalog.repair(number) is some(repair)
-      and entry.matches(number, repair)
-  }
-}
-
-// And a number never leads to a repair that the file doesn't give it.
-pub proof fn a_found_repair_is_listed(text: Str, number: RepairNumber) {
-  claim if parse(text) returns catalog and catalog.repair(number) is some(repair) {
-    any line in lines_of(text) {
-      repair_in(unicode.trim(line)) is some(entry) and entry.matches(number, repair)
-    }
-  }
-}
 
 // Shows every repair with its choices under it, in the file's order.
 pub fn Catalog.listing(self) -> Text {

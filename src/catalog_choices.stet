@@ -71,32 +71,6 @@ pub fn Catalog.choice_number(self, repair: RepairNumber, name: Str) -> ChoiceNum
   @by_choice_name.get((repair, unicode.name_key(name)))
 }
 
-pub spec fn Catalog.choice_called(self, repair: RepairNumber, name: Str) -> ChoiceNumber? {
-  opaque
-
-  // A name is found exactly when one of that repair's choices has it, and it leads to that choice.
-  claim every number: ChoiceNumber {
-    (result == number)
-      == (@choices.get(number) is some(choice)
-        and choice.repair == repair
-        and unicode.name_key(choice.name) == unicode.name_key(name))
-  }
-
-  @by_choice_name.get((repair, unicode.name_key(name)))
-}
-
-// From the file to the lookups: a line's repair and name lead to that line's choice.
-pub proof fn a_listed_choice_is_found(text: Str, at: Int) {
-  require 0 <= at < lines_of(text).size
-  claim if parse(text) returns catalog
-      and choice_in(unicode.trim(lines_of(text)[at])) is some(entry) {
-    catalog.repair_number(entry.repair) is some(repair)
-      and catalog.choice_number(repair, entry.name) is some(number)
-      and catalog.choices.get(number) is some(choice)
-      and entry.matches(catalog, number, choice)
-  }
-}
-
 // Returns the names of all the choices for this one's question, in the file's order.
 pub fn Catalog.alternatives(self, choice: Choice) -> List<Text> {
   key = choice.question_key()
@@ -111,35 +85,4 @@ pub fn Catalog.questions_of(self, repair: RepairNumber) -> List<ChoiceNumber> {
   firsts = questions.values().sorted()
   proof lowest_choices_are_the_questions(self, repair, questions, firsts)
   firsts
-}
-
-// Each of the repair's questions is there once, as its lowest choice, and they're in that order.
-pub spec fn Catalog.are_questions_of(self, repair: RepairNumber, firsts: [ChoiceNumber]) -> Bool {
-  opaque
-
-  are_its_own = every first in firsts {
-    @choices.get(first) is some(choice) and choice.repair == repair
-  }
-
-  has_each = every number, choice in @choices {
-    if choice.repair == repair {
-      any first in firsts { @is_same_question(first, number) and first <= number }
-    }
-  }
-
-  are_its_own and has_each and every i, first in firsts {
-    every j in 0..i {
-      firsts[j] < first and not @is_same_question(firsts[j], first)
-    }
-  }
-}
-
-// Both items are choices, and they answer the same question.
-pub spec fn Catalog.is_same_question(self, a: ItemNumber, b: ItemNumber) -> Bool {
-  opaque
-
-  @choices.get(a) is some(one)
-    and @choices.get(b) is some(other)
-    and one.repair == other.repair
-    and unicode.name_key(one.question) == unicode.name_key(other.question)
 }

@@ -1,4 +1,4 @@
-// What the lines of a list mean (README.md, "The list of repairs"). Only claims use this.
+// What the lines of a list mean (README.md, "The list of repairs"), and what a lookup has to find.
 part of catalog
 
 pub spec data RepairEntry { number: Int, name: Text, description: Text }
@@ -59,7 +59,7 @@ pub spec fn is_name(text: Str) -> Bool {
   is_legible(text) and not text.has(',') and not text.has(':')
 }
 
-// This mustn't call `is_printable`, or a slip there would change the rule too.
+// This mustn't call `is_printable`, or a slip there would change the spec too.
 pub spec fn is_legible(text: Str) -> Bool {
   text.size > 0 and text.chars.all(c => not c.is_unsafe_to_print())
 }
@@ -171,4 +171,67 @@ pub spec fn adds_only_choices(earlier: [Str], later: [Str]) -> Bool {
 pub spec fn Catalog.extends(self, earlier: Catalog) -> Bool {
   (every number: RepairNumber { @repair(number) == earlier.repair(number) })
     and every number, choice in earlier.choices { @choices.get(number) == choice }
+}
+
+// A control byte is one below the space, such as LF. So this text can't end a line of the output.
+pub spec fn has_no_control_bytes(text: [u8]) -> Bool {
+  every byte in text { byte >= ' ' }
+}
+
+// Specs use this and not `repair_number`, since a proof can't suppose that code in a spec returns.
+pub spec fn Catalog.repair_called(self, name: Str) -> RepairNumber? {
+  opaque
+
+  claim every number: RepairNumber { (result == number) == @is_repair_called(number, name) }
+
+  @by_repair_name.get(unicode.name_key(name))
+}
+
+pub spec fn Catalog.is_repair_called(self, number: RepairNumber, name: Str) -> Bool {
+  @repair(number) is some(repair) and unicode.name_key(repair.name) == unicode.name_key(name)
+}
+
+pub spec fn Catalog.choice_called(self, repair: RepairNumber, name: Str) -> ChoiceNumber? {
+  opaque
+
+  // A name is found exactly when one of that repair's choices has it, and it leads to that choice.
+  claim every number: ChoiceNumber {
+    (result == number)
+      == (@choices.get(number) is some(choice)
+        and choice.repair == repair
+        and unicode.name_key(choice.name) == unicode.name_key(name))
+  }
+
+  @by_choice_name.get((repair, unicode.name_key(name)))
+}
+
+// Each of the repair's questions is there once, as its lowest choice, and they're in that order.
+pub spec fn Catalog.are_questions_of(self, repair: RepairNumber, firsts: [ChoiceNumber]) -> Bool {
+  opaque
+
+  are_its_own = every first in firsts {
+    @choices.get(first) is some(choice) and choice.repair == repair
+  }
+
+  has_each = every number, choice in @choices {
+    if choice.repair == repair {
+      any first in firsts { @is_same_question(first, number) and first <= number }
+    }
+  }
+
+  are_its_own and has_each and every i, first in firsts {
+    every j in 0..i {
+      firsts[j] < first and not @is_same_question(firsts[j], first)
+    }
+  }
+}
+
+// Both items are choices, and they answer the same question.
+pub spec fn Catalog.is_same_question(self, a: ItemNumber, b: ItemNumber) -> Bool {
+  opaque
+
+  @choices.get(a) is some(one)
+    and @choices.get(b) is some(other)
+    and one.repair == other.repair
+    and unicode.name_key(one.question) == unicode.name_key(other.question)
 }
