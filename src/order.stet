@@ -1,4 +1,5 @@
 // What's to be done to a pair of shoes, with each repair and each choice known only by its number.
+part specs/order, lemmas/order
 
 // An item is a repair or a choice. A code holds both alike, and only the shop's list tells them
 // apart.
@@ -56,34 +57,4 @@ pub fn Order.items_on(self, shoe: Shoe) -> List<ItemNumber> {
   claim every i in 1..result.size { result[i - 1] < result[i] }
 
   @jobs.filter(job => includes(job.shoes, shoe)).map(job => job.item)
-}
-
-pub spec fn Order.has_item(self, item: ItemNumber, shoe: Shoe) -> Bool {
-  just_that_shoe: Shoes = if shoe is :left { :left } else { :right }
-  any job in @jobs {
-    job.item == item and (job.shoes == just_that_shoe or job.shoes is :both)
-  }
-}
-
-// Two orders are the same if they ask for the same items on each shoe.
-pub proof fn Order.is_settled_by_its_items(self, other: Order) {
-  require every item: ItemNumber {
-    @has_item(item, :left) == other.has_item(item, :left)
-      and @has_item(item, :right) == other.has_item(item, :right)
-  }
-
-  claim self == other
-
-  // What's asked for on the two shoes settles a job's `shoes`, so each order has the other's jobs.
-  prove every job in @jobs { other.jobs.has(job) } by {
-    prove @has_item(job.item, :left) == (job.shoes is not :right)
-    prove @has_item(job.item, :right) == (job.shoes is not :left)
-  }
-
-  prove every job in other.jobs { @jobs.has(job) } by {
-    prove other.has_item(job.item, :left) == (job.shoes is not :right)
-    prove other.has_item(job.item, :right) == (job.shoes is not :left)
-  }
-
-  same_members_sorted(@jobs, other.jobs, (a, b) => a.item < b.item)
 }
