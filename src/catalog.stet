@@ -65,15 +65,14 @@ pub type Catalog {
   // A question leads to one of its own choices, and it has no lower one.
   claim every repair, questions in @questions {
     every key, number in questions {
-      @choices.get(number) is some(choice)
-        and choice.repair == repair
-        and unicode.name_key(choice.question) == key
+      @choices.get(number) is some(choice) and choice.question_answered() == (repair, key)
     }
   }
 
   claim every number, choice in @choices {
-    @questions.get(choice.repair) is some(questions)
-      and questions.get(unicode.name_key(choice.question)) is some(lowest)
+    (repair, key) = choice.question_answered()
+    @questions.get(repair) is some(questions)
+      and questions.get(key) is some(lowest)
       and lowest <= number
   }
 

@@ -1,7 +1,6 @@
 // The clerk's side: from the names of repairs and choices to a ticket code.
 part specs/counter, theorems/counter, lemmas/counter
 
-import unicode
 import ./catalog { Catalog, ChoiceNumber, QuestionKey, RepairNumber }
 import ./order { ItemNumber, Order, Shoe }
 import ./ticket
@@ -120,7 +119,7 @@ fn choices_of(
       and every i in 0..at { shop.choice_called(repair, request.choices[i]) == numbers[i] }
     invariant are_answers(shop, repair, request.choices[..at])
     invariant every number, choice in shop.choices {
-      answered.has((choice.repair, unicode.name_key(choice.question)))
+      answered.has(choice.question_answered())
         == answer_question_of(shop, repair, request.choices[..at], number)
     }
 

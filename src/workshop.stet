@@ -1,7 +1,6 @@
 // The workshop's side: from a ticket code to the repairs and choices in plain words.
 part specs/workshop, theorems/workshop, lemmas/workshop
 
-import unicode
 import ./catalog { Catalog, ChoiceNumber, QuestionKey, RepairNumber, has_no_control_bytes }
 import ./order { ItemNumber, Order }
 import ./ticket

@@ -142,13 +142,13 @@ proof fn lowest_choices_are_the_questions(
   prove every first in lowest {
     catalog.choices.get(first) is some(choice)
       and choice.repair == repair
-      and questions.get(unicode.name_key(choice.question)) == first
+      and questions.get(choice.question_answered().1) == first
   }
 
   prove every first in firsts {
     catalog.choices.get(first) is some(choice)
       and choice.repair == repair
-      and questions.get(unicode.name_key(choice.question)) == first
+      and questions.get(choice.question_answered().1) == first
   }
 
   prove every i, first in firsts {
@@ -159,9 +159,7 @@ proof fn lowest_choices_are_the_questions(
 }
 
 spec fn Catalog.is_choice_for(self, number: ChoiceNumber, repair: RepairNumber, key: Text) -> Bool {
-  @choices.get(number) is some(choice)
-    and choice.repair == repair
-    and unicode.name_key(choice.question) == key
+  @choices.get(number) is some(choice) and choice.question_answered() == (repair, key)
 }
 
 pub proof fn more_lines_give_more_choices(

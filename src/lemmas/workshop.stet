@@ -8,15 +8,13 @@ spec fn has_just_choices(
   items: [ItemNumber],
 ) -> Bool {
   has_each = every item in items {
-    if shop.choices.get(item) is some(choice) {
-      chosen.get((choice.repair, unicode.name_key(choice.question))) == item
-    }
+    if shop.choices.get(item) is some(choice) { chosen.get(choice.question_answered()) == item }
   }
 
   has_each and every key, number in chosen {
     items.has(number)
       and shop.choices.get(number) is some(choice)
-      and (choice.repair, unicode.name_key(choice.question)) == key
+      and choice.question_answered() == key
   }
 }
 
@@ -41,7 +39,7 @@ spec fn Answer.is_from(
 ) -> Bool {
   asked = shop.choices.get(first) else return false
   @question == asked.question
-    and if chosen.get((asked.repair, unicode.name_key(asked.question))) is some(number) {
+    and if chosen.get(asked.question_answered()) is some(number) {
       shop.choices.get(number) is some(choice) and @choice == choice.name
     } else {
       @choice is none

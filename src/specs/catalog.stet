@@ -226,12 +226,15 @@ pub spec fn Catalog.are_questions_of(self, repair: RepairNumber, firsts: [Choice
   }
 }
 
+// The question that a choice answers: it belongs to one repair, and its case doesn't matter. This
+// mustn't call `question_key`, or a slip there would change the spec too.
+pub spec fn Choice.question_answered(self) -> QuestionKey { (@repair, unicode.name_key(@question)) }
+
 // Both items are choices, and they answer the same question.
 pub spec fn Catalog.is_same_question(self, a: ItemNumber, b: ItemNumber) -> Bool {
   opaque
 
   @choices.get(a) is some(one)
     and @choices.get(b) is some(other)
-    and one.repair == other.repair
-    and unicode.name_key(one.question) == unicode.name_key(other.question)
+    and one.question_answered() == other.question_answered()
 }
