@@ -150,22 +150,30 @@ pub fn Work.in_words_together(self) -> Text {
   // A shoe with no work has to say so, and then nothing is shared.
   if @left.is_empty() or @right.is_empty() { return @in_words() }
 
-  (both, only_left) = split_by(@left, @right)
-  (_, only_right) = split_by(@right, @left)
+  (both, only_left, only_right) = @split_by_shoes()
   section_unless_empty("Both shoes:", both)
     + section_unless_empty("Left shoe:", only_left)
     + section_unless_empty("Right shoe:", only_right)
 }
 
-// Returns the tasks that the other shoe gets too, and the rest.
-fn split_by(tasks: [Task], other: [Task]) -> (List<Task>, List<Task>) {
-  claim identical(result.0, tasks.filter(task => other.has(task)))
-  claim identical(result.1, tasks.filter(task => not other.has(task)))
+// Returns the tasks for both shoes, for the left alone and for the right alone.
+fn Work.split_by_shoes(self) -> (List<Task>, List<Task>, List<Task>) {
+  claim identical(result.0, @on_both())
+  claim identical(result.1, @only_left())
+  claim identical(result.2, @only_right())
 
-  on_other = Set.of(other)
-  proof filter_same(tasks, task => on_other.has(task), task => other.has(task))
-  proof filter_same(tasks, task => not on_other.has(task), task => not other.has(task))
-  (tasks.filter(task => on_other.has(task)), tasks.filter(task => not on_other.has(task)))
+  on_left = Set.of(@left)
+  on_right = Set.of(@right)
+
+  // Sets find the same tasks as the specs' searches do, and stay quick for a large order.
+  proof filter_same(@left, task => on_right.has(task), task => @right.has(task))
+  proof filter_same(@left, task => not on_right.has(task), task => not @right.has(task))
+  proof filter_same(@right, task => not on_left.has(task), task => not @left.has(task))
+
+  both = @left.filter(task => on_right.has(task))
+  only_left = @left.filter(task => not on_right.has(task))
+  only_right = @right.filter(task => not on_left.has(task))
+  (both, only_left, only_right)
 }
 
 fn section_unless_empty(heading: Str, tasks: [Task]) -> Text {
