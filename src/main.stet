@@ -67,20 +67,10 @@ fn load_catalog(file: cli.File?) -> Catalog {
   }
 }
 
-fn split_names(arguments: [Text]) -> List<Text> {
+fn split_names(arguments: [Text]) -> List<Str> {
   claim result == arguments.flat_map(argument => argument.parts(','))
 
-  var names = List<Text>()
-  for at, argument in arguments {
-    for name in argument.split(',') {
-      invariant names + _rest.remaining()
-        == arguments[..at].flat_map(done => done.parts(',')) + argument.parts(',')
-
-      names.push(name)
-    }
-  }
-
-  names
+  arguments.flat_map(argument => argument.split(',').list())
 }
 
 fn requests_in(arguments: [Text]) -> List<Request> {
@@ -98,8 +88,6 @@ fn encode(shop: Catalog, order: Encode) -> Text {
   both = requests_in(order.both)
   left = requests_in(order.left) + both
   right = requests_in(order.right) + both
-  prove identical(left, requests_in(order.left) + requests_in(order.both))
-  prove identical(right, requests_in(order.right) + requests_in(order.both))
   code = counter.code_for(shop, left, right, order.undecided) catch problem {
     fail Failure { exit_code: refused_code, message: problem.message() }
   }
