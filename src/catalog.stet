@@ -115,44 +115,44 @@ pub fn parse(text: Str) -> Catalog {
 
   var catalog = Catalog {}
   lines = text.trim_prefix("\u{FEFF}").lines()
-  for index, untrimmed in lines {
+  for index in 0..lines.size {
     invariant catalog.has_just(lines[..index])
     invariant every at in 0..index { is_sound(lines, at) }
     invariant catalog.repairs.is_empty() == every line in lines[..index] { is_skipped(line) }
 
-    line = unicode.trim(untrimmed)
-    if has_break_other_than_lf(line) { fail InvalidList.bad_line(index + 1, :inner_line_break) }
-    if line.is_empty() or line.starts_with("#") {
-      proof skipping_keeps_up(catalog, lines, index)
-      continue
-    }
-
-    {
-      spec before = catalog
-      if is_choice_line(line) {
-        choice = parse_choice(line)
-        proof room_for_choice_means_no_clash(catalog, lines, index, choice)
-        spec added = choice
-        catalog.add_choice(choice)
-        proof adding_a_choice_keeps_up(before, catalog, lines, index, added)
-      } else {
-        (number, repair) = parse_repair(line)
-        proof room_for_repair_means_no_clash(catalog, lines, index, number, repair)
-        spec added = repair
-        catalog.add_repair(number, repair)
-        proof adding_a_repair_keeps_up(before, catalog, lines, index, number, added)
-      }
-    } catch problem {
-      prove not is_sound(lines, index)
-      fail InvalidList.bad_line(index + 1, problem)
-    }
-
-    // The line was added, so it keeps the rules.
-    prove is_sound(lines, index)
+    catalog.add_line(lines, index) catch problem { fail InvalidList.bad_line(index + 1, problem) }
   }
 
   if catalog.repairs.is_empty() { fail InvalidList.no_repairs }
   catalog
+}
+
+// Adds the line's repair or choice, if it has one. The other lines are passed only for the claims.
+// It's inline to save a call for each line of a long list.
+inline fn Catalog.add_line(edit self, lines: [Str], at: Int) {
+  proved require 0 <= at < lines.size, @has_just(lines[..at])
+  claim succeeds == is_sound(lines, at)
+  claim if succeeds { @has_just(lines[..at + 1]) }
+  claim if succeeds {
+    @repairs.is_empty() == (old @repairs.is_empty() and is_skipped(lines[at]))
+  }
+
+  line = unicode.trim(lines[at])
+  if has_break_other_than_lf(line) { fail LineProblem.inner_line_break }
+
+  // The claims compare this line with all those above it, but the code asks only the catalog. Each
+  // lemma shows, for one kind of line, that those come to the same thing.
+  if line.is_empty() or line.starts_with("#") {
+    proof a_skipped_line_keeps_up(self, lines, at)
+  } else if is_choice_line(line) {
+    choice = parse_choice(line)
+    proof a_choice_line_keeps_up(self, lines, at, choice)
+    @add_choice(choice)
+  } else {
+    (number, repair) = parse_repair(line)
+    proof a_repair_line_keeps_up(self, lines, at, number, repair)
+    @add_repair(number, repair)
+  }
 }
 
 fn has_break_other_than_lf(line: Str) -> Bool {

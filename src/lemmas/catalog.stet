@@ -2,28 +2,12 @@
 part of catalog
 
 spec fn Catalog.has_room_for_repair(self, number: RepairNumber, repair: Repair) -> Bool {
+  opaque
+
   not @repairs.has(number)
     and not @choices.has(number)
     and not @by_repair_name.has(unicode.name_key(repair.name))
     and not @by_description.has(unicode.name_key(repair.description))
-}
-
-// Looking a repair up in the catalog is as good as comparing it with each earlier line.
-proof fn room_for_repair_means_no_clash(
-  catalog: Catalog,
-  lines: [Str],
-  at: Int,
-  number: RepairNumber,
-  repair: Repair,
-) {
-  require 0 <= at < lines.size, catalog.has_just(lines[..at]), not is_skipped(lines[at])
-  require not hides_a_line(unicode.trim(lines[at]))
-  require repair_in(unicode.trim(lines[at])) is some(entry)
-    and entry.is_allowed()
-    and entry.matches(number, repair)
-  require choice_in(unicode.trim(lines[at])) is none
-  claim if is_sound(lines, at) { catalog.has_room_for_repair(number, repair) }
-  claim if catalog.has_room_for_repair(number, repair) { is_sound(lines, at) }
 }
 
 spec fn ChoiceLine.is_on(self, line: Str) -> Bool {
@@ -36,19 +20,12 @@ spec fn ChoiceLine.is_on(self, line: Str) -> Bool {
 }
 
 spec fn Catalog.has_room_for_choice(self, line: ChoiceLine) -> Bool {
+  opaque
+
   @by_repair_name.get(unicode.name_key(line.repair)) is some(repair)
     and not @repairs.has(line.number)
     and not @choices.has(line.number)
     and not @by_choice_name.has((repair, unicode.name_key(line.name)))
-}
-
-// The same goes for a choice.
-proof fn room_for_choice_means_no_clash(catalog: Catalog, lines: [Str], at: Int, line: ChoiceLine) {
-  require 0 <= at < lines.size, catalog.has_just(lines[..at]), not is_skipped(lines[at])
-  require not hides_a_line(unicode.trim(lines[at]))
-  require line.is_on(unicode.trim(lines[at]))
-  claim if is_sound(lines, at) { catalog.has_room_for_choice(line) }
-  claim if catalog.has_room_for_choice(line) { is_sound(lines, at) }
 }
 
 spec fn Catalog.adds_repair_to(
@@ -57,6 +34,8 @@ spec fn Catalog.adds_repair_to(
   number: RepairNumber,
   repair: Repair,
 ) -> Bool {
+  opaque
+
   identical(@choices, before.choices)
     and not before.repairs.has(number)
     and @repairs.get(number) == repair
@@ -66,6 +45,8 @@ spec fn Catalog.adds_repair_to(
 }
 
 spec fn Catalog.adds_choice_to(self, before: Catalog, line: ChoiceLine) -> Bool {
+  opaque
+
   identical(@repairs, before.repairs)
     and not before.choices.has(line.number)
     and @choices.get(line.number) is some(choice)
@@ -77,40 +58,69 @@ spec fn Catalog.adds_choice_to(self, before: Catalog, line: ChoiceLine) -> Bool 
     }
 }
 
-// After each kind of line, the catalog has just what the lines so far say.
-proof fn skipping_keeps_up(catalog: Catalog, lines: [Str], at: Int) {
+// After a comment or a blank line, the catalog still has just what the lines so far say.
+proof fn a_skipped_line_keeps_up(catalog: Catalog, lines: [Str], at: Int) {
   require 0 <= at < lines.size, catalog.has_just(lines[..at]), is_skipped(lines[at])
   require not hides_a_line(unicode.trim(lines[at]))
   claim catalog.has_just(lines[..at + 1]) and is_sound(lines, at)
 }
 
-proof fn adding_a_repair_keeps_up(
-  before: Catalog,
-  after: Catalog,
+proof fn a_repair_line_keeps_up(
+  catalog: Catalog,
   lines: [Str],
   at: Int,
   number: RepairNumber,
   repair: Repair,
 ) {
-  require 0 <= at < lines.size,
-    before.has_just(lines[..at]),
-    after.adds_repair_to(before, number, repair)
-  require repair_in(unicode.trim(lines[at])) is some(entry) and entry.matches(number, repair)
+  require 0 <= at < lines.size, catalog.has_just(lines[..at]), not is_skipped(lines[at])
+  require not hides_a_line(unicode.trim(lines[at]))
+  require repair_in(unicode.trim(lines[at])) is some(entry)
+    and entry.is_allowed()
+    and entry.matches(number, repair)
   require choice_in(unicode.trim(lines[at])) is none
-  claim after.has_just_repairs(lines[..at + 1])
-  claim after.has_just_choices(lines[..at + 1])
+
+  // Looking a repair up in the catalog is as good as comparing it with each earlier line.
+  claim is_sound(lines, at) == catalog.has_room_for_repair(number, repair)
+
+  // Once it's added, the catalog has just what the lines so far say.
+  claim every after: Catalog {
+    if after.adds_repair_to(catalog, number, repair) { after.has_just_repairs(lines[..at + 1]) }
+  }
+
+  claim every after: Catalog {
+    if after.adds_repair_to(catalog, number, repair) { after.has_just_choices(lines[..at + 1]) }
+  }
 }
 
-proof fn adding_a_choice_keeps_up(
+// The same goes for a choice's line.
+proof fn a_choice_line_keeps_up(catalog: Catalog, lines: [Str], at: Int, line: ChoiceLine) {
+  require 0 <= at < lines.size, catalog.has_just(lines[..at]), not is_skipped(lines[at])
+  require not hides_a_line(unicode.trim(lines[at]))
+  require line.is_on(unicode.trim(lines[at])), repair_in(unicode.trim(lines[at])) is none
+  claim is_sound(lines, at) == catalog.has_room_for_choice(line)
+  claim every after: Catalog {
+    if after.adds_choice_to(catalog, line) { after.has_just_repairs(lines[..at + 1]) }
+  }
+
+  claim every after: Catalog {
+    if after.adds_choice_to(catalog, line) { after.has_just_choices(lines[..at + 1]) }
+  } by {
+    if after.adds_choice_to(catalog, line) { the_choices_keep_up(catalog, after, lines, at, line) }
+  }
+}
+
+// This is a lemma of its own because the prover only finds it when it has few other facts to try.
+proof fn the_choices_keep_up(
   before: Catalog,
   after: Catalog,
   lines: [Str],
   at: Int,
   line: ChoiceLine,
 ) {
-  require 0 <= at < lines.size, before.has_just(lines[..at]), after.adds_choice_to(before, line)
-  require line.is_on(unicode.trim(lines[at])), repair_in(unicode.trim(lines[at])) is none
-  claim after.has_just_repairs(lines[..at + 1])
+  require 0 <= at < lines.size,
+    before.has_just_choices(lines[..at]),
+    after.adds_choice_to(before, line)
+  require line.is_on(unicode.trim(lines[at]))
   claim after.has_just_choices(lines[..at + 1])
 }
 

@@ -69,6 +69,8 @@ pub spec fn Catalog.has_just(self, lines: [Str]) -> Bool {
 }
 
 pub spec fn Catalog.has_just_repairs(self, lines: [Str]) -> Bool {
+  opaque
+
   has_each_line = every line in lines {
     if repair_in(unicode.trim(line)) is some(entry) {
       @repairs.get(entry.number) is some(repair) and entry.matches(entry.number, repair)
@@ -83,6 +85,8 @@ pub spec fn Catalog.has_just_repairs(self, lines: [Str]) -> Bool {
 }
 
 pub spec fn Catalog.has_just_choices(self, lines: [Str]) -> Bool {
+  opaque
+
   has_each_line = every line in lines {
     if choice_in(unicode.trim(line)) is some(entry) {
       @choices.get(entry.number) is some(choice) and entry.matches(self, entry.number, choice)
