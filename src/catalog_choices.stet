@@ -38,6 +38,7 @@ fn parse_choice(line: Str) -> ChoiceLine {
   if question.has(',') or name.has(',') or name.has(':') { fail LineProblem.separator_in_choice }
   if not is_printable(question) or not is_printable(name) { fail LineProblem.unprintable_choice }
 
+  // The question needs no test for a colon, since it comes from before the line's first one.
   proof a_name_has_no_colon(rest)
   prove not subject.has(':')
   prove not untrimmed.has(':')

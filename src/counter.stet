@@ -90,7 +90,8 @@ fn repair_of(shop: Catalog, request: Request) -> RepairNumber {
   claim if succeeds { shop.repair_called(request.repair) == result }
   claim if fails { not request.is_clear(shop, true) }
 
-  // To a shop that has no choices, a colon is just part of a wrong name.
+  // This changes only the message, since the request would be refused anyway. To a shop that has no
+  // choices, a colon is just part of a wrong name, so the message quotes all that was typed.
   if shop.choices.is_empty() and not request.choices.is_empty() {
     fail OrderProblem.unknown_name("{request.repair}:{request.choices.join(":")}")
   }
