@@ -136,15 +136,7 @@ proof fn lowest_choices_are_the_questions(
 
   lowest = questions.values()
   entries = questions.entry_list()
-  prove every i, entry in entries {
-    lowest[i] == entry.value and questions.get(entry.key) == entry.value
-  }
-
   prove every i, entry in entries { catalog.is_choice_for(lowest[i], repair, entry.key) }
-  prove every i, entry in entries {
-    every j in 0..i { entries[j].key != entry.key }
-  }
-
   prove every i, first in lowest {
     every j in 0..i { lowest[j] != first }
   }
@@ -164,8 +156,6 @@ proof fn lowest_choices_are_the_questions(
   prove every i, first in firsts {
     every j in 0..i { firsts[j] < first }
   }
-
-  prove every _, first in questions { firsts.has(first) }
 }
 
 spec fn Catalog.is_choice_for(self, number: ChoiceNumber, repair: RepairNumber, key: Text) -> Bool {

@@ -13,6 +13,8 @@ pub proof fn Order.is_settled_by_its_items(self, other: Order) {
   // What's on the two shoes settles a job's `shoes`, so each order has the other's jobs.
   prove every job in @jobs { other.jobs.has(job) } by {
     prove @has_item(job.item, :left) == (job.shoes is not :right)
+
+    // The prover can do without this step, but a reader needs both shoes.
     prove @has_item(job.item, :right) == (job.shoes is not :left)
   }
 
