@@ -1,14 +1,25 @@
 # repair-ticket
 
-Packs the repairs for a left and a right shoe, and the customer's choices for them, into a short code
-for the paper ticket, and turns a typed code back into plain words. A code with one wrong character,
-or with two neighbors swapped, is always rejected. [FORMAT.md](FORMAT.md) specifies the code.
+This is a terminal command for a shoe repair shop. At the counter, the clerk uses it to turn an
+order into a short code, and writes that code on the paper ticket. In the workshop, someone types
+the code back in, and reads in plain words what to do to each shoe. If the code was copied with one
+wrong character, or with two neighbors swapped, the program rejects it, and never guesses what it
+meant. [FORMAT.md](FORMAT.md) specifies the code.
 
 ## Using it
-Build it with `stet build -o tmp/repair-ticket`, and put that file on your PATH. Then, in this folder:
+You need the Stet compiler, `stet`. Build the program in this folder, where it will find a sample
+list of repairs:
+
+    $ stet build -o tmp/repair-ticket
+    $ export PATH="$PWD/tmp:$PATH"
+
+A customer wants a new heel on the left shoe, and stitching and a new sole on the right. The clerk
+asks for the code:
 
     $ repair-ticket encode --left heel --right stitching,sole
     2334N
+
+The workshop reads it back from the ticket:
 
     $ repair-ticket decode 2334N
     Left shoe:
@@ -17,14 +28,23 @@ Build it with `stet build -o tmp/repair-ticket`, and put that file on your PATH.
       - new sole
       - stitching
 
+If two characters were swapped on the way, it shows no repairs:
+
     $ repair-ticket decode 233N4
     repair-ticket: code rejected: its check characters don't match the rest
+
+Repairs that both shoes need can follow `--both`:
 
     $ repair-ticket encode --both heel,polish --left zipper
     4LJ76
 
-`repair-ticket list` shows the shop's repairs. The exit code is 1 for a refused order or a rejected
-code, 2 for a bad command line or list of repairs, and 3 if the output couldn't be written.
+`repair-ticket list` shows the names that the clerk can type. Their case, and spaces around them,
+don't matter. An order is refused if it's empty, names a repair that isn't listed, or names one
+twice for the same shoe. `decode` shows each shoe's repairs by ascending number, and a shoe with
+none says `no repairs`.
+
+The exit code is 0 if the output was written, 1 for a refused order or a rejected code, 2 for a bad
+command line or list of repairs, and 3 if the output couldn't be written.
 
 ## The list of repairs
 The list is read from `repairs.txt` in the current folder, or from the file that `--repairs` names.
@@ -42,7 +62,8 @@ a line, those count as spaces.
 You can add, reorder and reword lines while tickets are out. **Never renumber a repair or a choice,
 or reuse an old number,** since earlier tickets would then read as the wrong repair or choice. That
 includes giving a choice's number to another repair or question. For the same reason, the counter
-and the workshop have to use the same numbers.
+and the workshop have to use the same numbers. The program sees only today's list, so **it can't
+tell that a number was changed or reused.**
 
 **Reword a [question](#choices) alike on all of its lines, or it becomes two questions.** With
 `color` on one line and `colour` on another, the counter asks for both, and a sole gets two colors.
@@ -83,8 +104,11 @@ In an order, choices follow their repair after colons, in any order. With the se
           material: rubber
           color: black
 
-Each question takes one answer on each shoe. An order that leaves one out is refused, unless you
-give `--undecided`:
+A repair's questions are shown in the order of their lowest choice numbers, and each is spelled as
+on that choice's line.
+
+Each question takes one answer on each shoe. An order is refused if it gives two, or gives a choice
+that isn't its repair's. An order that leaves one out is refused too, unless you give `--undecided`:
 
     $ repair-ticket -f repairs-with-choices.txt encode --left sole:rubber
     repair-ticket: "sole" on the left shoe needs an answer for "color": black, natural
@@ -112,8 +136,9 @@ A ticket from before the shop added a question reads the same way, with `(not gi
     Left shoe:
       - new heel
 
-A repair whose answers differ between the shoes is shown in full under each shoe. A heading with
-nothing under it is left out, but a shoe that gets no work at all still says `no repairs`.
+A repair is under `Both shoes:` when both shoes get it, with the same choices. If its answers
+differ, or only one shoe has an answer, it's shown in full under each shoe. A heading with nothing
+under it is left out, but a shoe that gets no work at all still says `no repairs`.
 
 ## Slips that can get through
 **A dropped or an extra character isn't always caught,** and the code then reads as another order,
@@ -136,77 +161,38 @@ Those aren't the only ones. Two separate swaps can get through, for example, and
 characters in a code of 25 or more.
 
 ## What's proved, and what's tested
-These are proved, for lists, orders and codes of any length.
+`stet prove` proves these, for lists, orders and codes of any length:
 
-Writing a code:
-- The code that `encode` prints is in capitals, and holds just the repairs and choices that were
-  named: those after `--left` and `--both` for the left shoe, and after `--right` and `--both` for
-  the right. With the same list, `decode` accepts it.
-- An order is refused exactly when it's empty, a repair isn't listed or is repeated for one shoe, a
-  choice isn't its repair's, or a question has two answers on one shoe. Without `--undecided`, it's
-  also refused if a question has no answer.
+- **What's ordered is what's read.** With the same list, `decode` accepts the code that `encode`
+  printed, and shows just the repairs and choices that were named, each on the correct shoe.
+- **A wrong character, or a swap of two different neighbors, is rejected,** check characters
+  included. So are two wrong characters in a code of up to 24, and one character other than `2`
+  that's dropped or added before the check characters.
+- **The program never guesses.** `decode` accepts just the codes that FORMAT.md allows, each of
+  which `encode --undecided` would write. An order is refused for just the reasons above.
+- **`--together` accepts the same codes,** groups the repairs as described above, and loses, adds or
+  repeats none.
+- **The list is read as it's written.** The program knows just the repairs and choices on its lines.
+  A file that can be read is refused exactly when it has no repairs, or has a bad line: one that's
+  malformed, has a number, character or line break that isn't allowed, repeats what has to be
+  unique, or is a choice whose repair isn't above it. [NOTES.md](NOTES.md) has the details.
+- **Adding choices keeps old tickets.** If the list is still accepted, a code that could be read
+  still can, and shows the same repairs on each shoe.
+- **The exit codes mean what they say.** A refused order or a rejected code prints nothing on
+  standard output, and the program doesn't crash unless it runs out of memory.
 
-Reading a code:
-- `decode` accepts only a code that `encode --undecided` would write. Its alphabet, packing and
-  check characters are as FORMAT.md defines them, and a small letter counts as its capital.
-- A code that's correctly formed is rejected exactly when one of its numbers isn't listed, or a shoe
-  has a choice without its repair or two answers to one question.
-- Without `--together`, each shoe's repairs are printed under that shoe's heading, each once and on
-  a line of its own, by ascending number.
-- Under each repair, each of its questions gets one line. It shows the choice that the code holds
-  for that shoe, and says `(not given)` only if there's none. Questions are ordered by their lowest
-  choice number, and spelled as on that choice's line.
+The proofs trust Stet's library to read the command line and the file, and to say which names differ
+only in case, which characters are spaces, and which are unsafe to print.
 
-With `--together`:
-- The same codes are accepted as without it.
-- A repair is under `Both shoes:` exactly when the code has it for both, with the same choices.
-  Every other repair is under its own shoe. None is lost, added or repeated.
-- Repairs and their questions have the same lines as without it, in the same order under each
-  heading.
-- An order for one shoe prints just as without it. Otherwise, a heading with nothing under it is
-  left out.
+These are only tested, by `stet test --scripts`:
 
-Copying mistakes:
-- A code with one wrong character, or with two different neighboring characters swapped, is
-  rejected, check characters included.
-- Two wrong characters are caught too, in a code of up to 24 characters.
-- One character that's dropped or added before the two check characters is caught, unless it's a `2`
-  at a place where FORMAT.md's weighted check is 0. A dropped check character, or an extra character
-  after the first check character, [can get through](#slips-that-can-get-through) too.
+- Each spelling of an option sets the right option, and the list is `repairs.txt` by default.
+- Names and questions match whatever their case and the spaces around them, and a question that's
+  reworded on only some of its lines becomes two.
+- The order behind any accepted code can be typed on a command line, with commas and colons.
+- `list` and the help print the right text. An error message gives the right reason, and never
+  suggests what a code meant.
+- The time to encode an order grows only as fast as the order does.
+- Slips get through at the rates above, which `test/slips.stet` counts.
 
-The list:
-- The program knows just the repairs and choices on the list's lines, each with its line's number
-  and words, and every listed name is found.
-- A file that can be read is refused as a list exactly when it has no repairs, or has a bad line. A
-  line is bad if it isn't in one of the forms above, has a number or a character that isn't allowed,
-  repeats a number, name or description that has to be unique, or is a choice whose repair isn't
-  above it. [NOTES.md](NOTES.md) has the details.
-- A line with another kind of line break inside it is bad too, even if it's a comment. So no line of
-  an accepted list is hidden behind one.
-- If a list gains choices and is still accepted, a code that could be read still can, and shows the
-  same repairs on each shoe. But the program sees only today's list, so **it can't tell that a
-  number was changed or reused.**
-
-Every command:
-- Nothing but the answer or the help goes to standard output, so a rejected code prints nothing
-  there.
-- The exit code is 0 only if the answer or the help was written. Otherwise it's 1, 2 or 3, as under
-  [Using it](#using-it).
-- The program doesn't crash, unless it runs out of memory.
-
-The proofs trust Stet's library to read the command line and the file. They also take its word for
-which names differ only in case, which characters are spaces, and which are unsafe to print.
-
-Only tested:
-- That `--left`, `-l`, `--undecided`, `--together` and the other spellings fill in the right
-  options, and that the list is `repairs.txt` by default.
-- That names and questions match whatever their case and the spaces around them, and that a question
-  that's reworded on only some of its lines becomes two.
-- That the order behind any accepted code can be typed on a command line, with commas and colons.
-  The proof that `encode` would write the code starts from names that are already separated.
-- The error messages: that they give the right reason, list an unanswered question's choices, and
-  never suggest what a code meant.
-- What `list` and the help print.
-- That the time to encode an order grows only as fast as the order does.
-- How often a dropped, an extra or a moved character gets through. `test/slips.stet` counts every
-  case behind the figures above.
+[AGENTS.md](AGENTS.md) tells a programmer where to find the theorems and the tests.
